@@ -1,0 +1,14 @@
+# Notes
+
+## Open questions about the spec
+- **Is a rule that's given twice one rule or two?** One, if its head, body and label are all the same, so it adds no derivation. With different labels they're two, as two senses of a word would be.
+- **Is a nonterminal with no rules a mistake?** The spec asks for any grammar, so it's accepted, and derives nothing. The grammar can list such names, to catch a typing mistake.
+- **What if no token matches some terminal?** The parser can't see inside the user's function, so it takes every terminal to have a token.
+
+## What must always hold
+1. The parser accepts exactly my grammar's sentences, whatever the grammar is.
+2. A terminal is offered exactly when some sentence continues with it.
+3. A token is refused exactly when it fits nothing, and then the parser is as it was.
+4. Every derivation is in the forest exactly once, and nothing else is. The forest has a cycle exactly when there are infinitely many.
+5. A filter removes the derivations that it rejects, keeps the rest, and never adds or repeats one.
+6. Parsing and building the forest take at most cubic time in the number of tokens.

@@ -1,0 +1,3 @@
+// Parses tokens with any context-free grammar, by Earley's algorithm.
+
+pub module
