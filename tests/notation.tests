@@ -1,0 +1,27 @@
+// A short way for tests to write grammars, whose terminals and tokens are both Chars.
+
+import earley { Grammar, Rule, Symbol }
+
+// Reads rules such as "add: E -> E+E; E -> n; E ->". A capital letter is a nonterminal, any other
+// character is a terminal, and the label is optional.
+pub fn rules_of(text: Str) -> List<Rule<Char>> {
+  text.split(';').map(line => {
+    (left, body) = line.cut_text("->")
+    (first, second) = left.cut(':')
+    Rule {
+      head: (second else first).trim(),
+      body: (body else panic("a rule has an arrow")).trim().char_list().map(symbol_of),
+      label: if second is none { "" } else { first.trim() },
+    }
+  })
+}
+
+fn symbol_of(letter: Char) -> Symbol<Char> {
+  if letter is 'A'..='Z' { :nonterminal("{letter}") } else { :terminal(letter) }
+}
+
+// The first rule's head is the start symbol.
+pub fn grammar_of(text: Str) -> Grammar<Char> {
+  rules = rules_of(text)
+  Grammar.new(rules[0].head, rules)
+}
