@@ -2,8 +2,63 @@
 
 pub module
 
+import ./chart { Chart }
 import ./grammar
 
 pub type Symbol<Terminal: Owned> = grammar.Symbol<Terminal>
 pub type Rule<Terminal: Owned> = grammar.Rule<Terminal>
 pub type Grammar<Terminal: Key + Copy + Owned> = grammar.Grammar<Terminal>
+
+// The token at this position, counting from 0, can't continue any sentence.
+pub data Refused { position: Size }
+
+Refused is Shown {
+  fn text(self) -> Text {
+    "the token at position {@position} fits nothing that can come next"
+  }
+}
+
+// Takes tokens one at a time, and keeps none of them. To try a token and go back, feed a copy.
+pub type Parser<Token, Terminal: Key + Copy + Owned> {
+  terminals: Frozen<List<Terminal>>,
+  matches: fn(Token, Terminal) -> Bool,
+  chart: Chart,
+}
+
+// A token may match several terminals, and the parser then follows all of them.
+pub fn Parser.new(
+  language: Grammar<Terminal>,
+  take matches: fn(Token, Terminal) -> Bool,
+) -> Parser<Token, Terminal> {
+  claim result.token_count() == 0
+
+  Parser { terminals: language.terminals, matches, chart: Chart.new(language.tables) }
+}
+
+// Returns the number of tokens that have been accepted.
+pub fn Parser.token_count(self) -> Size { @chart.token_count() }
+
+// Returns each terminal that some sentence continues with, in the order that the rules first
+// mention them. It knows nothing of filters.
+pub fn Parser.expected(self) -> List<Terminal> {
+  @chart.expected().map(number => @terminals[number])
+}
+
+// Says whether the tokens so far are a whole sentence. More may still be able to follow.
+pub fn Parser.is_complete(self) -> Bool { @chart.is_complete() }
+
+// Accepts the token if it matches an expected terminal. Otherwise it fails, and changes nothing.
+pub fn Parser.feed(edit self, token: Token) fails Refused {
+  claim succeeds == (old self).expected().any(terminal => @matches(token, terminal))
+  claim if fails { identical(self, old self) }
+  claim if succeeds { @token_count() == (old self).token_count() + 1 }
+
+  matched = @chart.expected().filter(number => @matches(token, @terminals[number]))
+  if matched.is_empty() { fail Refused { position: @token_count() } }
+  @chart.advance(matched)
+}
+
+// Feeds the tokens in order. If one is refused, those before it stay accepted.
+pub fn Parser.feed_all(edit self, tokens: [Token]) fails Refused {
+  for token in tokens { @feed(token) }
+}

@@ -1,6 +1,6 @@
 // A short way for tests to write grammars, whose terminals and tokens are both Chars.
 
-import earley { Grammar, Rule, Symbol }
+import earley { Grammar, Parser, Rule, Symbol }
 
 // Reads rules such as "add: E -> E+E; E -> n; E ->". A capital letter is a nonterminal, any other
 // character is a terminal, and the label is optional.
@@ -24,4 +24,13 @@ fn symbol_of(letter: Char) -> Symbol<Char> {
 pub fn grammar_of(text: Str) -> Grammar<Char> {
   rules = rules_of(text)
   Grammar.new(rules[0].head, rules)
+}
+
+// The token ? matches every terminal, so that tests cover tokens with several readings.
+pub fn fits(token: Char, terminal: Char) -> Bool { token == terminal or token == '?' }
+
+pub fn parser_after(grammar: Str, input: Str) -> Parser<Char, Char> {
+  var parser = Parser.new(grammar_of(grammar), fits)
+  parser.feed_all(input.char_list())
+  parser
 }
