@@ -1,0 +1,75 @@
+// Compares the parser with a model that knows nothing of Earley's algorithm. It writes out the
+// grammar's sentences, cut off at a fixed length.
+
+import earley { Parser, Refused, Rule }
+import ./notation { fits, grammar_of, rules_of }
+import ./samples { awkward_grammars, random_grammar }
+
+const longest_input = 4
+
+// Returns the first few terminals of every sentence: one more than any input has.
+fn sentence_beginnings(rules: [Rule<Char>]) -> Set<Text> {
+  var known = Map<Text, Set<Text>>(), has_grown = true
+  while has_grown {
+    has_grown = false
+    for rule in rules {
+      var strings = Set<Text>.of([""])
+      for symbol in rule.body {
+        strings = joined(strings, match symbol {
+          :terminal(letter) => Set.of(["{letter}"])
+          :nonterminal(name) => known.get(name) else Set<Text>()
+        })
+      }
+
+      for string in strings {
+        if known.get_or_insert(rule.head, Set()).add(string) { has_grown = true }
+      }
+    }
+  }
+
+  known.get(rules[0].head) else Set<Text>()
+}
+
+fn joined(firsts: Set<Text>, seconds: Set<Text>) -> Set<Text> {
+  var both = Set<Text>()
+  for first in firsts {
+    for second in seconds { both.add((first + second).first_bytes(longest_input + 1)) }
+  }
+
+  both
+}
+
+// Checks the parser, and then every way to go on from it. `candidates` are the sentences that begin
+// with what it has been fed.
+fn check_from(parser: Parser<Char, Char>, candidates: [Text]) {
+  fed = parser.token_count()
+  next = candidates.filter_map(sentence => sentence.get(fed)).map(byte => Char(byte))
+  expect parser.expected().sorted() == Set.of(next).into_list().sorted()
+  expect parser.is_complete() == candidates.any(sentence => sentence.size == fed)
+  if fed == longest_input { return }
+
+  for token in "ab?z".chars {
+    remaining = candidates.filter(each => each.size > fed and fits(token, Char(each[fed])))
+    var after = copy parser
+    if remaining.is_empty() {
+      expect after.feed(token) fails Refused { position: fed }
+      expect after == parser
+    } else {
+      after.feed(token)
+      check_from(after, remaining)
+    }
+  }
+}
+
+fn check_grammar(grammar: Str) {
+  sentences = sentence_beginnings(rules_of(grammar)).into_list()
+  check_from(Parser.new(grammar_of(grammar), fits), sentences)
+}
+
+test "awkward grammars predict what their sentences go on with" {
+  for grammar in awkward_grammars { check_grammar(grammar) }
+}
+
+test "random grammars predict what their sentences go on with" (seed: u32) {
+  for variation in 0..8 { check_grammar(random_grammar(Int(seed) * 8 + variation)) }
+}
