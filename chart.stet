@@ -56,6 +56,19 @@ internal fn Chart.finished(self, nonterminal: u32, end: Size) -> [Item] {
   items_in(@tables, @columns[end], finished_group(@tables, nonterminal))
 }
 
+// Returns each item that's partway through its rule and waits for a nonterminal, with its column.
+internal fn Chart.items_under_way(self) -> Set<(Item, u32)> {
+  var found = Set<(Item, u32)>()
+  for position, column in @columns {
+    for item in column {
+      slot = @tables.slots[item.slot]
+      if slot.dot > 0 and slot.next is some(:nonterminal(_)) { found.add((item, u32(position))) }
+    }
+  }
+
+  found
+}
+
 // Returns the column that follows the earlier ones, given the items that it begins with.
 fn close_column(tables: Tables, earlier: [List<Item>], take items: Set<Item>) -> List<Item> {
   here = u32(earlier.size)

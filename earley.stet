@@ -3,11 +3,20 @@
 pub module
 
 import ./chart { Chart }
+import ./derivations
+import ./forest
 import ./grammar
 
 pub type Symbol<Terminal: Owned> = grammar.Symbol<Terminal>
 pub type Rule<Terminal: Owned> = grammar.Rule<Terminal>
 pub type Grammar<Terminal: Key + Copy + Owned> = grammar.Grammar<Terminal>
+
+pub type Forest = forest.Forest
+pub type NodeId = forest.NodeId
+pub type Node = forest.Node
+pub type NodeKind = forest.NodeKind
+pub type Alternative = forest.Alternative
+pub type Phrase = forest.Phrase
 
 // The token at this position, counting from 0, can't continue any sentence.
 pub data Refused { position: Size }
@@ -61,4 +70,12 @@ pub fn Parser.feed(edit self, token: Token) fails Refused {
 // Feeds the tokens in order. If one is refused, those before it stay accepted.
 pub fn Parser.feed_all(edit self, tokens: [Token]) fails Refused {
   for token in tokens { @feed(token) }
+}
+
+// Returns every derivation of the tokens so far, or none if they aren't a sentence. The parser can
+// still be fed afterward.
+pub fn Parser.forest(self) -> Forest? {
+  claim (result is not none) == @is_complete()
+
+  if @is_complete() { derivations.forest_of(@chart) } else { none }
 }

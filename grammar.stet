@@ -1,5 +1,6 @@
 // A context-free grammar, as its user writes it.
 
+import ./numbering { number_of }
 import ./tables { Tables }
 
 // A terminal is a value of your own type, and a nonterminal is known by its name.
@@ -40,11 +41,4 @@ pub fn Grammar.new(start: Str, rules: [Rule<Terminal>]) -> Grammar<Terminal> {
 // end. A misspelled name shows up here. No rule that needs one of them is ever used.
 pub fn Grammar.unproductive_names(self) -> List<Text> {
   @tables.nonterminals.filter(each => each.first_slots.is_empty()).map(each => each.name)
-}
-
-// Returns the key's position in the set, adding it at the end if it's new.
-internal fn number_of<K: Key + Copy + Owned>(edit known: Set<K>, key: K) -> u32 {
-  if known.position(key) is some(position) { return u32(position) }
-  known.add(key)
-  u32(known.size - 1)
 }

@@ -1,6 +1,6 @@
 // A short way for tests to write grammars, whose terminals and tokens are both Chars.
 
-import earley { Grammar, Parser, Rule, Symbol }
+import earley { Forest, Grammar, Parser, Rule, Symbol }
 
 // Reads rules such as "add: E -> E+E; E -> n; E ->". A capital letter is a nonterminal, any other
 // character is a terminal, and the label is optional.
@@ -33,4 +33,8 @@ pub fn parser_after(grammar: Str, input: Str) -> Parser<Char, Char> {
   var parser = Parser.new(grammar_of(grammar), fits)
   parser.feed_all(input.char_list())
   parser
+}
+
+pub fn forest_of(grammar: Str, input: Str) -> Forest {
+  parser_after(grammar, input).forest() else panic("{input} should be a sentence of {grammar}")
 }

@@ -1,0 +1,91 @@
+// A shared packed parse forest.
+//
+// A node stands for all the ways that something derives a span of tokens, and has an alternative
+// for each way to begin. An alternative has at most two children, however long its rule is, which
+// is what keeps the forest's size cubic. A tree is a choice of one alternative at each node that
+// it reaches.
+
+import ./numbering { number_of }
+import ./tables { Tables }
+
+// `Int(id)` is below the forest's `node_count()`. An id means nothing to any other forest.
+pub type NodeId = index of Forest.nodes
+
+// A prefix is the first so many symbols of a rule, and never all of them.
+pub type NodeKind = token | nonterminal | prefix(u32)
+
+// It covers the tokens from `start` up to, but not including, `end`.
+pub data Node { kind: NodeKind, start: u32, end: u32 }
+
+// `rule` is a position in the list that the grammar was made from. `last` is the node for the last
+// of the symbols, and `prefix` is for those before it. Each is none if there are no such symbols.
+pub data Alternative { rule: u32, prefix: NodeId?, last: NodeId? }
+
+// A use of a rule, over the tokens from `start` up to, but not including, `end`.
+pub data Phrase { rule: Size, head: Str, label: Str, start: Size, end: Size }
+
+// Every node is part of some whole tree, so a forest has at least one.
+pub type Forest {
+  internal readonly tables: Frozen<Tables>,
+  nodes: List<Node>,
+
+  // The alternatives of node n are those from `offsets[n]` up to `offsets[n + 1]`.
+  offsets: List<Size>,
+  packed: List<Alternative>,
+}
+
+// Returns the node for the start symbol and all the tokens.
+pub fn Forest.root(self) -> NodeId { NodeId(0) }
+
+pub fn Forest.node_count(self) -> Size { @nodes.size }
+pub fn Forest.alternative_count(self) -> Size { @packed.size }
+pub fn Forest.node(self, id: NodeId) -> Node { @nodes[id] }
+
+// A token has no alternatives, and any other node has at least one. Those of one rule are together.
+pub fn Forest.alternatives(self, id: NodeId) -> [Alternative] {
+  @packed[@offsets[Int(id)]..@offsets[Int(id) + 1]]
+}
+
+// Describes one of the alternatives of a nonterminal's node.
+pub fn Forest.phrase(self, id: NodeId, alternative: Alternative) -> Phrase {
+  require @node(id).kind is :nonterminal
+
+  phrase_of(@tables, alternative.rule, @nodes[id])
+}
+
+internal fn phrase_of(tables: Tables, rule: u32, node: Node) -> Phrase {
+  head = tables.nonterminals[tables.rules[rule].head].name[..]
+  Phrase { rule, head, label: tables.rules[rule].label, start: node.start, end: node.end }
+}
+
+// Says whether there's more than one tree, without counting them.
+pub fn Forest.is_ambiguous(self) -> Bool {
+  @packed.size > @nodes.count(node => node.kind is not :token)
+}
+
+// Collects a new forest's alternatives. A node is named by a key, and equal keys share one node.
+internal type Builder<K: Key + Copy + Owned> { keys: Set<K>, packed: List<Alternative> }
+
+internal fn Builder.add(edit self, rule: u32, prefix: K?, last: K?) {
+  @packed.push(Alternative { rule, prefix: @id_of(prefix), last: @id_of(last) })
+}
+
+fn Builder.id_of(edit self, key: K?) -> NodeId? { NodeId(number_of(edit @keys, try key)) }
+
+// Builds the forest of all that the root leads to. `expand` is called once for each key. It adds
+// that node's alternatives, and returns the node.
+internal fn grow<K: Key + Copy + Owned, E>(
+  take tables: Frozen<Tables>,
+  root: K,
+  expand: fn(K, edit Builder<K>) -> Node fails E,
+) -> Forest fails E {
+  var builder = Builder<K> { keys: Set.of([root]), packed: [] }
+  var nodes = List<Node>(), offsets: List<Size> = [0]
+  while nodes.size < builder.keys.size {
+    key = copy builder.keys.key_at(nodes.size)
+    nodes.push(expand(key, edit builder))
+    offsets.push(builder.packed.size)
+  }
+
+  Forest { tables, nodes, offsets, packed: take builder.packed }
+}
