@@ -17,6 +17,7 @@ pub type Node = forest.Node
 pub type NodeKind = forest.NodeKind
 pub type Alternative = forest.Alternative
 pub type Phrase = forest.Phrase
+pub type TreeCount = forest.TreeCount
 
 // The token at this position, counting from 0, can't continue any sentence.
 pub data Refused { position: Size }

@@ -5,6 +5,8 @@
 // is what keeps the forest's size cubic. A tree is a choice of one alternative at each node that
 // it reaches.
 
+import big { Nat }
+import graph { Graph }
 import ./numbering { number_of }
 import ./tables { Tables }
 
@@ -61,6 +63,50 @@ internal fn phrase_of(tables: Tables, rule: u32, node: Node) -> Phrase {
 // Says whether there's more than one tree, without counting them.
 pub fn Forest.is_ambiguous(self) -> Bool {
   @packed.size > @nodes.count(node => node.kind is not :token)
+}
+
+pub type TreeCount = finite(Nat) | infinite
+
+TreeCount is Shown {
+  fn text(self) -> Text {
+    match self {
+      :finite(count) => count.decimal()
+      :infinite => "infinitely many"
+    }
+  }
+}
+
+// Counts the trees exactly, without listing them.
+pub fn Forest.count(self) -> TreeCount {
+  // Every node is part of some tree, so any cycle can be gone round any number of times.
+  children_first = @as_graph().reverse_toposort() catch _ { return :infinite }
+
+  one = Nat.from_u64(1)
+  var counts = SideTable<NodeId, Nat>.filled(@nodes, one)
+  for number in children_first {
+    id = NodeId(number)
+    if @nodes[id].kind is :token { continue }
+
+    var total = Nat.zero()
+    for Alternative { prefix, last, .. } in @alternatives(id) {
+      prefixes = if prefix is some(child) { counts[child] } else { one }
+      lasts = if last is some(child) { counts[child] } else { one }
+      total = total.add(prefixes.mul(lasts))
+    }
+
+    counts[id] = total
+  }
+
+  :finite(counts[@root()])
+}
+
+fn Forest.as_graph(self) -> Graph {
+  Graph.filled_by(@nodes.size, (edit edges, number) => {
+    for alternative in @alternatives(NodeId(number)) {
+      if alternative.prefix is some(child) { edges.add(Int(child)) }
+      if alternative.last is some(child) { edges.add(Int(child)) }
+    }
+  })
 }
 
 // Collects a new forest's alternatives. A node is named by a key, and equal keys share one node.

@@ -46,3 +46,22 @@ test "a long rule doesn't make the forest more than cubic" {
   dense = forest_of("S -> SSSSS; S -> SS; S -> a", "a".repeat(n))
   expect dense.node_count() <= 4 * n * n and dense.alternative_count() <= n * n * n
 }
+
+fn count_of(grammar: Str, input: Str) -> Text { "{forest_of(grammar, input).count()}" }
+
+test count_of {
+  "S ->", ""                               => "1"
+  "S -> SS; S -> a", "aaaaa"               => "14"
+  "S -> SSS; S -> SS; S -> b", "bbbbb"     => "38"
+  "S -> AAAA; A -> a; A ->", "aa"          => "6"
+  "S -> a; S -> a", "a"                    => "1"
+  "noun: S -> a; verb: S -> a", "a"        => "2"
+  "S -> S; S -> a", "a"                    => "infinitely many"
+  "S -> SS; S ->", ""                      => "infinitely many"
+  "S -> aa; S -> Ab; A -> A; A -> a", "aa" => "1"
+}
+
+test "a count can be too large for any machine word" {
+  // This is the 50th Catalan number.
+  expect count_of("S -> SS; S -> a", "a".repeat(51)) == "1978261657756160653623774456"
+}
