@@ -1,0 +1,31 @@
+// Checks that a forest has each of the model's derivations once, and nothing else.
+
+import ./compare { described, parse, walk }
+import ./model { Model }
+import ./samples { all_inputs, awkward_grammars, random_grammar }
+
+fn check_forest(grammar: Str, input: Str) {
+  slow = Model.new(grammar, input)
+  found = parse(grammar, input)
+  expect described(walk(found, slow.budget())) == described(slow.derivations(slow.budget()))
+  expect (found is none) == (slow.count() == 0)
+
+  forest = found else return
+  expect "{forest.count()}"
+    == if slow.count() is some(count) { "{count}" } else { "infinitely many" }
+  expect forest.is_ambiguous() == (slow.count() != 1)
+}
+
+test "an awkward grammar's forests have exactly its derivations" {
+  grammar = awkward_grammars[each(0..awkward_grammars.size)]
+  for input in all_inputs("ab", 4) { check_forest(grammar, input) }
+  check_forest(grammar, "?????")
+}
+
+// A ? matches any terminal, so one input of them covers every sentence of that length.
+test "a random grammar's forests have exactly its derivations" (seed: u32) {
+  grammar = random_grammar(seed)
+  for input in ["", "?", "??", "???", "????", "?????", "a?b", "ba?a"] {
+    check_forest(grammar, input)
+  }
+}
