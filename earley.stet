@@ -6,6 +6,7 @@ import ./chart { Chart }
 import ./derivations
 import ./forest
 import ./grammar
+import ./tree
 
 pub type Symbol<Terminal: Owned> = grammar.Symbol<Terminal>
 pub type Rule<Terminal: Owned> = grammar.Rule<Terminal>
@@ -18,6 +19,8 @@ pub type NodeKind = forest.NodeKind
 pub type Alternative = forest.Alternative
 pub type Phrase = forest.Phrase
 pub type TreeCount = forest.TreeCount
+pub type Trees = forest.Trees
+pub type Tree = tree.Tree
 
 // The token at this position, counting from 0, can't continue any sentence.
 pub data Refused { position: Size }

@@ -5,10 +5,14 @@
 // is what keeps the forest's size cubic. A tree is a choice of one alternative at each node that
 // it reaches.
 
+part listing
+
 import big { Nat }
 import graph { Graph }
+import ./horn
 import ./numbering { number_of }
 import ./tables { Tables }
+import ./tree { Tree }
 
 // `Int(id)` is below the forest's `node_count()`. An id means nothing to any other forest.
 pub type NodeId = index of Forest.nodes
@@ -52,12 +56,12 @@ pub fn Forest.alternatives(self, id: NodeId) -> [Alternative] {
 pub fn Forest.phrase(self, id: NodeId, alternative: Alternative) -> Phrase {
   require @node(id).kind is :nonterminal
 
-  phrase_of(@tables, alternative.rule, @nodes[id])
+  phrase_of(@tables, alternative.rule, @nodes[id].start, @nodes[id].end)
 }
 
-internal fn phrase_of(tables: Tables, rule: u32, node: Node) -> Phrase {
+internal fn phrase_of(tables: Tables, rule: u32, start: u32, end: u32) -> Phrase {
   head = tables.nonterminals[tables.rules[rule].head].name[..]
-  Phrase { rule, head, label: tables.rules[rule].label, start: node.start, end: node.end }
+  Phrase { rule, head, label: tables.rules[rule].label, start, end }
 }
 
 // Says whether there's more than one tree, without counting them.

@@ -1,6 +1,6 @@
 // Helps to compare a forest with the model.
 
-import earley { Alternative, Forest, NodeId, Parser }
+import earley { Alternative, Forest, NodeId, Parser, Tree }
 import ./model { Derivation }
 import ./notation { fits, grammar_of }
 
@@ -47,4 +47,26 @@ fn add_children(
   beginnings.flat_map(so_far => {
     walk_node(forest, last, budget - so_far.weight()).map(child => so_far.with_child(child))
   })
+}
+
+// Returns the forest's first trees, as its iterator gives them.
+pub fn listed(forest: Forest, limit: Size) -> List<Derivation> {
+  var found = List<Derivation>()
+  for tree in forest.trees() {
+    if found.size == limit { break }
+    found.push(derivation_of(tree))
+  }
+
+  found
+}
+
+pub fn derivation_of(tree: Tree) -> Derivation {
+  root: Derivation? = tree.fold(
+    _ => none,
+    (phrase, children) => {
+      Derivation { rule: phrase.rule, start: phrase.start, end: phrase.end, children }
+    },
+  )
+
+  root else panic("a tree's root is a phrase")
 }

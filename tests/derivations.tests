@@ -1,8 +1,10 @@
 // Checks that a forest has each of the model's derivations once, and nothing else.
 
-import ./compare { described, parse, walk }
+import ./compare { described, listed, parse, walk }
 import ./model { Model }
 import ./samples { all_inputs, awkward_grammars, random_grammar }
+
+const most_trees = 50
 
 fn check_forest(grammar: Str, input: Str) {
   slow = Model.new(grammar, input)
@@ -14,6 +16,12 @@ fn check_forest(grammar: Str, input: Str) {
   expect "{forest.count()}"
     == if slow.count() is some(count) { "{count}" } else { "infinitely many" }
   expect forest.is_ambiguous() == (slow.count() != 1)
+
+  // The iterator gives real derivations, none of them twice, and doesn't stop early.
+  trees = listed(forest, most_trees)
+  expect trees.all(tree => slow.has(tree))
+  expect Set.of(described(trees)).size == trees.size
+  expect trees.size == min(slow.count() else most_trees, most_trees)
 }
 
 test "an awkward grammar's forests have exactly its derivations" {

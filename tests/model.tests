@@ -121,3 +121,17 @@ pub fn Derivation.with_child(self, take child: Derivation?) -> Derivation {
 pub fn Model.budget(self) -> Int {
   if @count() is some(count) and count <= 100 { 1000 } else { 7 }
 }
+
+pub fn Model.has(self, derivation: Derivation) -> Bool { @derives(@whole(), derivation) }
+
+fn Model.derives(self, goal: Goal, derivation: Derivation) -> Bool {
+  children = derivation.children
+  parts = children.map(child => child.map(each => @goal_of(each)))
+  @goal_of(derivation) == goal
+    and @ways[goal].has(Way { rule: derivation.rule, parts })
+    and children.all(child => child.map(each => @derives(@goal_of(each), each)) != false)
+}
+
+fn Model.goal_of(self, derivation: Derivation) -> Goal {
+  Goal { name: @rules[derivation.rule].head, start: derivation.start, end: derivation.end }
+}
