@@ -18,6 +18,7 @@ pub type Node = forest.Node
 pub type NodeKind = forest.NodeKind
 pub type Alternative = forest.Alternative
 pub type Phrase = forest.Phrase
+pub type Place = forest.Place
 pub type TreeCount = forest.TreeCount
 pub type Trees = forest.Trees
 pub type Tree = tree.Tree

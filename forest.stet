@@ -5,7 +5,7 @@
 // is what keeps the forest's size cubic. A tree is a choice of one alternative at each node that
 // it reaches.
 
-part listing
+part filters, listing
 
 import big { Nat }
 import graph { Graph }

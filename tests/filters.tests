@@ -1,0 +1,106 @@
+import earley { Forest, Phrase, Place }
+import random
+import ./compare { described, listed, parse, walk }
+import ./model { Derivation, Model }
+import ./notation { forest_of }
+import ./samples { awkward_grammars, random_grammar }
+
+test "a filter removes each tree that has a phrase that it rejects" {
+  sums = forest_of("E -> E+E; E -> n", "n+n+n+n")
+  kept = try sums.filter(phrase => (phrase.start, phrase.end) != (0, 3))
+  expect "{sums.count()}" == "5" and "{kept.count()}" == "3"
+  expect sums.filter(phrase => phrase.start != 2) is none
+}
+
+test "a filter can remove a cycle, or a cycle's only way out" {
+  looped = forest_of("again: S -> S; out: S -> a; S -> A; A -> a", "a")
+  expect "{(try looped.filter(phrase => phrase.label != "again")).count()}" == "2"
+  expect looped.filter(phrase => phrase.label != "out" and phrase.head != "A") is none
+}
+
+test "a context can limit the depth of an infinite family" {
+  looped = forest_of("S -> S; S -> a", "a")
+  shallow = try looped.filter_in_context(1, (depth, _) => depth + 1, (depth, _) => depth <= 3)
+  expect "{shallow.count()}" == "3"
+}
+
+fn is_before_else(parent_is: Bool, place: Place) -> Bool {
+  if place.is_last { parent_is } else { place.label == "if_else" }
+}
+
+test "a context gives each else to the nearest if, however deep that is" {
+  input = "iixeixex"
+  statements = forest_of("if: S -> iS; if_else: S -> iSeS; S -> x", input)
+  kept = try statements.filter_in_context(false, is_before_else, (before_else, phrase) => {
+    not (before_else and phrase.label == "if")
+  })
+
+  tree = try kept.only_tree()
+  expect tree.bracketed(at => input[at..at + 1]) == "(S i (S i (S x) e (S i (S x) e (S x))))"
+}
+
+data Stop {}
+
+test "a filter passes its closure's failure on" {
+  expect forest_of("S -> a", "a").filter(_ => fail Stop {}) fails Stop {}
+}
+
+// An arbitrary filter with three contexts, which rejects about one phrase in ten.
+data Arbitrary { seed: Int }
+
+fn Arbitrary.pick(self, choices: Int, facts: [Int]) -> Int {
+  var mixed = i128(@seed)
+  for fact in facts { mixed = mixed * 16 + fact }
+  var rng = random.new(mixed)
+  rng.below(choices)
+}
+
+fn Arbitrary.apply(self, found: Forest?) -> Forest? {
+  (try found).filter_in_context(
+    0,
+    (context, place) => @pick(3, [context, place.rule, place.position, Int(place.is_last)]),
+    (context, phrase) => @pick(10, [context, phrase.rule, phrase.start, phrase.end]) > 0,
+  )
+}
+
+// The same filter, on one tree.
+fn Arbitrary.allows(self, context: Int, tree: Derivation) -> Bool {
+  for position, child in tree.children {
+    is_last = position == tree.children.size - 1
+    inner = @pick(3, [context, tree.rule, position, Int(is_last)])
+    if child is some(subtree) and not @allows(inner, subtree) { return false }
+  }
+
+  @pick(10, [context, tree.rule, tree.start, tree.end]) > 0
+}
+
+fn check_filters(grammar: Str, input: Str, seed: Int) {
+  slow = Model.new(grammar, input)
+  budget = slow.budget()
+  var found = parse(grammar, input), wanted = slow.derivations(budget)
+
+  // The second filter is given what the first has made.
+  for round in 0..2 {
+    filter = Arbitrary { seed: seed * 2 + round }
+    found = filter.apply(found)
+    wanted.retain(tree => filter.allows(0, tree))
+    expect described(walk(found, budget)) == described(wanted)
+
+    forest = found else return
+    trees = listed(forest, 30)
+    expect trees.all(tree => slow.has(tree) and filter.allows(0, tree))
+    expect Set.of(described(trees)).size == trees.size
+    expect forest.is_ambiguous() == (trees.size > 1)
+    if trees.size < 30 { expect "{forest.count()}" == "{trees.size}" }
+  }
+}
+
+test "filters keep exactly the trees that pass, in awkward grammars" (seed: u32, length: u8) {
+  for grammar in awkward_grammars { check_filters(grammar, "?".repeat(length % 5), seed) }
+}
+
+test "filters keep exactly the trees that pass, in random grammars" (seed: u32) {
+  for length in 0..=4 {
+    check_filters(random_grammar(seed), "?".repeat(length), seed)
+  }
+}
