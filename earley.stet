@@ -6,6 +6,7 @@ import ./chart { Chart }
 import ./derivations
 import ./forest
 import ./grammar
+import ./precedence
 import ./tree
 
 pub type Symbol<Terminal: Owned> = grammar.Symbol<Terminal>
@@ -22,6 +23,10 @@ pub type Place = forest.Place
 pub type TreeCount = forest.TreeCount
 pub type Trees = forest.Trees
 pub type Tree = tree.Tree
+
+pub type Level = precedence.Level
+pub type Associativity = precedence.Associativity
+pub type BadLevels = precedence.BadLevels
 
 // The token at this position, counting from 0, can't continue any sentence.
 pub data Refused { position: Size }

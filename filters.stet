@@ -45,6 +45,17 @@ pub fn Forest.filter_in_context<Context: Key + Copy + Owned, E>(
   copies.without_dead_ends()
 }
 
+// Keeps the trees that respect these levels, which go from the loosest to the tightest. It works
+// for infix, prefix and postfix operators, and never rejects a rule whose label isn't listed.
+pub fn Forest.filter_by_precedence(self, levels: [Level]) -> Forest? fails BadLevels {
+  operators = precedence.operators_of(@tables, levels)
+  @filter_in_context(
+    Neighbors.new(),
+    (neighbors, place) => operators[place.rule].neighbors_of(place, neighbors),
+    (neighbors, phrase) => operators[phrase.rule].fits(neighbors),
+  )
+}
+
 // Returns the place of the last symbol that a node covers. The rule can't be empty.
 fn Forest.last_place(self, node: Node, rule: u32) -> Place {
   Phrase { head, label, .. } = phrase_of(@tables, rule, node.start, node.end)

@@ -11,6 +11,7 @@ import big { Nat }
 import graph { Graph }
 import ./horn
 import ./numbering { number_of }
+import ./precedence { BadLevels, Level, Neighbors }
 import ./tables { Tables }
 import ./tree { Tree }
 

@@ -1,0 +1,172 @@
+import earley { Associativity, BadLevels, Level, Tree }
+import random
+import ./notation { forest_of }
+
+// Each operator's label is its own character. ~ and - are prefix operators, and ! is postfix.
+const operators = "+: E -> E+E; *: E -> E*E; ^: E -> E^E; <: E -> E<E; ~: E -> ~E; -: E -> -E; "
+  + "!: E -> E!; E -> (E); E -> n"
+
+fn level(associativity: Associativity, labels: Str) -> Level {
+  Level { associativity, labels: labels.char_list().map(label => "{label}") }
+}
+
+// Returns each tree that's kept, with brackets around each phrase of several symbols.
+fn groupings(grammar: Str, input: Str, levels: [Level]) -> List<Text> {
+  kept = forest_of(grammar, input).filter_by_precedence(levels) else return []
+  if kept.count() is :infinite { return ["infinitely many"] }
+  kept.trees().map(tree => grouping(tree, input)).sorted()
+}
+
+fn grouping(tree: Tree, input: Str) -> Text {
+  tree.fold(
+    at => "{input[at..at + 1]}",
+    (_, parts) => {
+      if parts.size == 1 { parts[0] } else { "[{parts.join("")}]" }
+    },
+  )
+}
+
+fn usual_groupings(input: Str) -> Text {
+  levels = [
+    level(:right, "~"),
+    level(:neither, "<"),
+    level(:left, "+"),
+    level(:left, "*"),
+    level(:right, "-"),
+    level(:right, "^"),
+    level(:left, "!"),
+  ]
+
+  groupings(operators, input, levels).join(" or ")
+}
+
+test usual_groupings {
+  "n+n*n"   => "[n+[n*n]]"
+  "n+n+n"   => "[[n+n]+n]"
+  "n^n^n"   => "[n^[n^n]]"
+  "(n+n)*n" => "[[([n+n])]*n]"
+  "n<n<n"   => ""
+  "n<n+n"   => "[n<[n+n]]"
+  "-n^n"    => "[-[n^n]]"
+  "n^-n"    => "[n^[-n]]"
+  "n^-n*n"  => "[[n^[-n]]*n]"
+  "n*~n+n"  => "[n*[~[n+n]]]"
+  "-n!"     => "[-[n!]]"
+}
+
+test "an operator that isn't listed stays ambiguous" {
+  expect groupings(operators, "n+n*n", [level(:left, "+")]) == ["[[n+n]*n]", "[n+[n*n]]"]
+}
+
+test "precedence is seen through rules that only rename" {
+  grammar = "E -> S; E -> P; E -> n; +: S -> E+E; *: P -> E*E"
+  expect groupings(grammar, "n+n*n+n", [level(:left, "+"), level(:left, "*")]) == ["[[n+[n*n]]+n]"]
+}
+
+test "an operator can be a nonterminal, or have several parts" {
+  grammar = "-: E -> ME; *: E -> E*E; c: E -> EqE,E; M -> -; E -> n"
+  levels = [level(:right, "c"), level(:right, "-"), level(:left, "*")]
+  expect groupings(grammar, "n*-n", levels) == ["[n*[-n]]"]
+  expect groupings(grammar, "nqn,nqn,n", levels) == ["[nqn,[nqn,n]]"]
+  expect groupings(grammar, "nqnqn,n,n*n", levels) == ["[nq[nqn,n],[n*n]]"]
+}
+
+test "levels don't overrule a grammar that has already chosen" {
+  grammar = "+: E -> E+T; E -> T; *: T -> T*n; T -> n"
+  expect groupings(grammar, "n*n+n", [level(:right, "*"), level(:right, "+")]) == ["[[n*n]+n]"]
+}
+
+test "levels can be applied to a forest with cycles" {
+  grammar = "<: E -> E<E; E -> E; E -> n"
+  expect groupings(grammar, "n<n", [level(:neither, "<")]) == ["infinitely many"]
+  expect groupings(grammar, "n<n<n", [level(:neither, "<")]).is_empty()
+}
+
+test "a label has to exist, and be listed once" {
+  sums = forest_of(operators, "n")
+  expect sums.filter_by_precedence([level(:left, "+/")]) fails :unknown_label("/")
+  expect sums.filter_by_precedence([level(:left, "+"), level(:left, "+")]) fails :ranked_twice("+")
+  expect "{BadLevels.unknown_label("/")}" == `no rule has the label "/"`
+  expect "{BadLevels.ranked_twice("+")}" == `the label "+" is ranked twice`
+}
+
+// The model is a shunting-yard parser, which settles its conflicts as yacc does.
+type Yard { levels: List<Level>, operands: List<Text> = [], waiting: List<Char> = [] }
+
+// Returns none if two operators that can't be chained are.
+fn Yard.parse(edit self, input: Str) -> Text? {
+  for token in input.chars {
+    if token == 'n' {
+      @operands.push("n")
+      continue
+    }
+
+    while token is not '~' | '-' and @waiting.last() is some(top) {
+      side = if @rank(top) == @rank(token) {
+        @levels[@rank(top)].associativity
+      } else if @rank(top) > @rank(token) {
+        :left
+      } else {
+        :right
+      }
+
+      if side == :neither { return none }
+      if side == :right { break }
+      @reduce()
+    }
+
+    @waiting.push(token)
+    if token == '!' { @reduce() }
+  }
+
+  while not @waiting.is_empty() { @reduce() }
+  @operands.pop()
+}
+
+fn Yard.rank(self, operator: Char) -> Int {
+  @levels.find_where(each => each.labels.has("{operator}")) else panic("all are ranked")
+}
+
+fn Yard.reduce(edit self) {
+  operator = @waiting.remove(@waiting.size - 1)
+  last = @operands.remove(@operands.size - 1)
+  grouped = match operator {
+    '!' => "[{last}!]"
+    '~' | '-' => "[{operator}{last}]"
+    else => "[{@operands.remove(@operands.size - 1)}{operator}{last}]"
+  }
+
+  @operands.push(grouped)
+}
+
+fn random_levels(edit rng: random.Rng) -> List<Level> {
+  var levels = List.filled_by(
+    4,
+    _ => level([Associativity.left, :left, :right, :right, :neither][rng.below(5)], ""),
+  )
+  for operator in "+*^<~-!".chars { levels[rng.below(4)].labels.push("{operator}") }
+  levels
+}
+
+fn random_expression(edit rng: random.Rng) -> Text {
+  var input = ""
+  for operand in 0..=rng.below(6) {
+    if operand > 0 { input.add(["+", "*", "^", "<"][rng.below(4)]) }
+    while rng.chance(0.3) { input.add(["~", "-"][rng.below(2)]) }
+    input.add("n")
+    while rng.chance(0.2) { input.add("!") }
+  }
+
+  input
+}
+
+test "any levels leave just the tree that a shunting yard builds" (seed: u32) {
+  var rng = random.new(seed)
+  for _ in 0..20 {
+    levels = random_levels(edit rng)
+    input = random_expression(edit rng)
+    var yard = Yard { levels }
+    wanted: List<Text> = if yard.parse(input) is some(tree) { [tree] } else { [] }
+    expect groupings(operators, input, levels) == wanted
+  }
+}
