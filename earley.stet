@@ -68,7 +68,10 @@ pub fn Parser.is_complete(self) -> Bool { @chart.is_complete() }
 
 // Accepts the token if it matches an expected terminal. Otherwise it fails, and changes nothing.
 pub fn Parser.feed(edit self, token: Token) fails Refused {
-  claim succeeds == (old self).expected().any(terminal => @matches(token, terminal))
+  claim if (old self).expected() returns offered {
+    succeeds == offered.any(terminal => @matches(token, terminal))
+  }
+
   claim if fails { identical(self, old self) }
   claim if succeeds { @token_count() == (old self).token_count() + 1 }
 

@@ -15,7 +15,9 @@ internal fn solve(fact_count: Size, clauses: [Clause]) -> List<Reason?> {
 
   // Nothing that follows is missed.
   claim every clause in clauses {
-    if clause.missing_premise(result) is none { is_known(result, clause.conclusion) }
+    if holds(clause.first, result) and holds(clause.second, result) {
+      holds(clause.conclusion, result)
+    }
   }
 
   // No argument is circular, so nothing else is found.
@@ -68,6 +70,11 @@ fn Clause.missing_premise(self, reasons: [Reason?]) -> u32? {
   if @first is some(premise) and not is_known(reasons, premise) { return premise }
   if @second is some(premise) and not is_known(reasons, premise) { return premise }
   none
+}
+
+spec fn holds(premise: u32?, reasons: [Reason?]) -> Bool {
+  fact = premise else return true
+  fact < reasons.size and reasons[fact] is not none
 }
 
 // Whether the reason is a clause that concludes the fact from others that were found before it.

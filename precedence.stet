@@ -86,9 +86,6 @@ fn recursive_rules(grammar: Tables, symbol_at_end: fn(Rule) -> Symbol?) -> List<
 
 // Says whether this operator wins its operands from the neighbors that compete for them.
 internal fn Operator.fits(self, neighbors: Neighbors) -> Bool {
-  // A rule with no rank, or with no operand, is never rejected.
-  claim if @rank is none or not (@has_left_operand or @has_right_operand) { result }
-
   own = @rank else return true
   if @has_left_operand and neighbors.left is some(other) and winner(other, own) != :right {
     return false
@@ -131,5 +128,14 @@ pub proof fn one_grouping_is_kept(x: Operator, y: Operator, first: Place, last: 
   claim if x.rank is some(a) and y.rank is some(b) {
     x_inside == (a.level > b.level or (a.level == b.level and a.associativity == :left))
       and y_inside == (b.level > a.level or (a.level == b.level and a.associativity == :right))
+  }
+}
+
+// A phrase is only ever rejected for an operand that a ranked neighbor competes for.
+pub proof fn no_rejection_without_a_rival(x: Operator, neighbors: Neighbors) {
+  claim if not x.fits(neighbors) {
+    x.rank is not none
+      and ((x.has_left_operand and neighbors.left is not none)
+        or (x.has_right_operand and neighbors.right is not none))
   }
 }
