@@ -1,0 +1,75 @@
+// Times each stage on large inputs, and checks the answers. Build it with optimization.
+
+import earley { Forest, Grammar, Level, Parser, Rule, Symbol }
+
+fn same(token: u8, terminal: u8) -> Bool { token == terminal }
+
+// A capital letter is a nonterminal, and the body is the label too.
+fn rule(head: Str, body: Str) -> Rule<u8> {
+  Rule { head, body: body.bytes.map(symbol), label: body }
+}
+
+fn symbol(letter: u8) -> Symbol<u8> {
+  if letter is 'A'..='Z' { :nonterminal("{Char(letter)}") } else { :terminal(letter) }
+}
+
+fn timed<T>(stage: Str, work: fn() -> T) -> T {
+  start = Clock.monotonic()
+  result = work()
+  Console.print("  {stage}: {(Clock.monotonic() - start).ms()} ms")
+  result
+}
+
+fn parse(title: Str, rules: [Rule<u8>], input: Str) -> Forest {
+  Console.print("{title}, {input.size.with_commas()} tokens")
+  var parser = Parser.new(Grammar.new(rules[0].head, rules), same)
+  timed("feed", () => parser.feed_all(input) catch e { panic("{e}") })
+  forest = timed("forest", () => parser.forest()) else panic("the input is a sentence")
+  Console.print("  {forest.alternative_count().with_commas()} alternatives")
+  forest
+}
+
+fn check_one_tree(forest: Forest) {
+  if "{timed("count", () => forest.count())}" != "1" { panic("there should be one tree") }
+  tree = timed("tree", () => forest.only_tree()) else panic("there should be one tree")
+  text = timed("print", () => tree.bracketed(_ => "."))
+  if text.count(".") != forest.node(forest.root()).end { panic("the tree should have each token") }
+}
+
+fn main() {
+  layered = [
+    rule("E", "E+T"),
+    rule("E", "T"),
+    rule("T", "T*F"),
+    rule("T", "F"),
+    rule("F", "(E)"),
+    rule("F", "n"),
+  ]
+
+  check_one_tree(parse("Arithmetic", layered, "n*(n+n)+".repeat(125_000) + "n"))
+  check_one_tree(parse("Nesting", layered, "(".repeat(100_000) + "n" + ")".repeat(100_000)))
+  check_one_tree(parse("Right recursion", [rule("L", "aL"), rule("L", "")], "a".repeat(5000)))
+
+  flat = [rule("E", "E+E"), rule("E", "E*E"), rule("E", "n")]
+  levels = [
+    Level { associativity: :left, labels: ["E+E"] },
+    Level { associativity: :left, labels: ["E*E"] },
+  ]
+
+  sums = parse("Ambiguous operators", flat, "n+n*".repeat(150) + "n")
+  kept = timed("precedence", () => sums.filter_by_precedence(levels) catch e { panic("{e}") })
+  check_one_tree(kept else panic("precedence should leave a tree"))
+
+  for size in [100, 200, 400] {
+    pairs = parse("Every bracketing", [rule("S", "SS"), rule("S", "a")], "a".repeat(size))
+
+    // There's an alternative for each three positions, each token and each span that can come
+    // first.
+    if pairs.alternative_count() != (size.pow(3) - size) / 6 + size * (size + 1) / 2 {
+      panic("the forest is the wrong size")
+    }
+
+    Console.print("  {"{timed("count", () => pairs.count())}".size} digits")
+    _ = timed("1,000 trees", () => pairs.trees().get(999)) else panic("there should be more trees")
+  }
+}
