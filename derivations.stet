@@ -2,7 +2,7 @@
 //
 // There are O(n^2) nodes, and each tries O(n) places to split, with a few hash lookups for each.
 
-import ./chart { Chart, Item }
+import ./chart { Chart, Entry, Item }
 import ./forest { Builder, Forest, Node }
 import ./tables { start_symbol }
 
@@ -25,7 +25,7 @@ fn Reader.expand(self, span: Span, edit builder: Builder<Span>) -> Node {
   match subject {
     :token => Node { kind: :token, start, end }
     :nonterminal(number) => {
-      for item in @finished_from(number, start, end) {
+      for Entry { item, .. } in @finished_from(number, start, end) {
         if item.origin > start { break }
         @add_splits(item, end, edit builder)
       }
@@ -57,7 +57,7 @@ fn Reader.add_splits(self, item: Item, end: u32, edit builder: Builder<Span>) {
       // Several rules can finish the same span, and they all belong to one node.
       var previous: u32? = none
       for finished in @finished_from(number, item.origin, end) {
-        start = finished.origin
+        start = finished.item.origin
         if start != previous and @under_way.has((before, start)) {
           @add_split(before, Span { subject, start, end }, edit builder)
         }
@@ -76,7 +76,7 @@ fn Reader.add_split(self, before: Item, last: Span, edit builder: Builder<Span>)
 }
 
 // Returns the items that finish the nonterminal at `end`, and begin no earlier than `start`.
-fn Reader.finished_from(self, nonterminal: u32, start: u32, end: u32) -> [Item] {
-  items = @source.finished(nonterminal, end)
-  items[items.partition_point(item => item.origin < start)..]
+fn Reader.finished_from(self, nonterminal: u32, start: u32, end: u32) -> [Entry] {
+  entries = @source.finished(nonterminal, end)
+  entries[entries.partition_point(entry => entry.item.origin < start)..]
 }

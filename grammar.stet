@@ -32,7 +32,7 @@ pub fn Grammar.new(start: Str, rules: [Rule<Terminal>]) -> Grammar<Terminal> {
   })
 
   Grammar {
-    tables: Frozen.of(Tables.new(terminals.size, names.into_list(), numbered)),
+    tables: Frozen.of(Tables.new(names.into_list(), numbered)),
     terminals: Frozen.of(terminals.into_list()),
   }
 }

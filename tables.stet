@@ -21,14 +21,9 @@ internal data Nonterminal {
   first_slots: List<u32>,
 }
 
-internal data Tables {
-  terminal_count: Size,
-  nonterminals: List<Nonterminal>,
-  rules: List<Rule>,
-  slots: List<Slot>,
-}
+internal data Tables { nonterminals: List<Nonterminal>, rules: List<Rule>, slots: List<Slot> }
 
-internal fn Tables.new(terminal_count: Size, names: [Text], take rules: List<Rule>) -> Tables {
+internal fn Tables.new(names: [Text], take rules: List<Rule>) -> Tables {
   slots = slots_of(rules)
   productive = derivable(names.size, rules, slots, with_terminals: true)
   nullable = derivable(names.size, rules, slots, with_terminals: false)
@@ -45,7 +40,7 @@ internal fn Tables.new(terminal_count: Size, names: [Text], take rules: List<Rul
     }
   }
 
-  Tables { terminal_count, nonterminals, rules, slots }
+  Tables { nonterminals, rules, slots }
 }
 
 fn slots_of(rules: [Rule]) -> List<Slot> {

@@ -12,7 +12,7 @@ fn sample() -> Tables {
   ]
 
   names: List<Text> = ["S", "A", "B", "C", "D"]
-  Tables.new(1, names, rules.map(((head, body)) => Rule { head, body, label: "" }))
+  Tables.new(names, rules.map(((head, body)) => Rule { head, body, label: "" }))
 }
 
 test "a nonterminal is nullable if all the symbols of one of its rules are" {
