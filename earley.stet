@@ -69,7 +69,7 @@ pub fn Parser.is_complete(self) -> Bool { @chart.is_complete() }
 // Accepts the token if it matches an expected terminal. Otherwise it fails, and changes nothing.
 pub fn Parser.feed(edit self, token: Token) fails Refused {
   claim if (old self).expected() returns offered {
-    succeeds == offered.any(terminal => @matches(token, terminal))
+    succeeds == any terminal in offered { @matches(token, terminal) }
   }
 
   claim if fails { identical(self, old self) }
