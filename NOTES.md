@@ -12,3 +12,12 @@
 4. Every derivation is in the forest exactly once, and nothing else is. The forest has a cycle exactly when there are infinitely many.
 5. A filter removes the derivations that it rejects, keeps the rest, and never adds or repeats one.
 6. Parsing and building the forest take at most cubic time in the number of tokens.
+
+## Other rules that a user would notice
+- `expected()` lists terminals in the order that the rules first mention them.
+- If `feed_all` meets a token that's refused, the tokens before it stay accepted.
+- Trees come in the same order on every run, but that order isn't by size or by rule.
+- A tree names a repeated rule by its first position.
+- Precedence only applies at an end of a rule where the rule is recursive, directly or through other rules' symbols at that same end. So ranking a rule of one symbol, or one that isn't recursive at either end, does nothing. A nullable symbol at the end hides the recursion behind it.
+- A level with a label that no rule has, or a label that's listed twice, fails with `BadLevels`.
+- `filter_in_context` on a forest with cycles only ends if its test passes in finitely many contexts.

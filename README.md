@@ -1,2 +1,98 @@
 # earley
-A Stet package that parses your tokens with any context-free grammar. SPEC.md describes it.
+A Stet package that parses your tokens with any context-free grammar, including one with ambiguity, left recursion, empty rules or cycles. You feed it a token at a time, and it says which terminals can come next. At the end it gives you every derivation in a shared packed forest, which you can count, list, walk or prune with filters.
+
+Add it to a project with `stet add DIR scope/earley`, where DIR is this folder.
+
+```stet
+import scope/earley { Grammar, Level, Parser, Rule, Symbol }
+
+type Terminal = number | minus | times
+
+// The tokens here are words, but they can be of any type. One may match several terminals.
+fn matches(word: Str, terminal: Terminal) -> Bool {
+  match terminal {
+    :number => word.to_int() is not none
+    :minus => word == "-"
+    :times => word == "*"
+  }
+}
+
+fn main() {
+  expr = Symbol<Terminal>.nonterminal("Expr")
+  grammar = Grammar<Terminal>.new("Expr", [
+    Rule { head: "Expr", body: [expr, :terminal(:minus), expr], label: "subtract" },
+    Rule { head: "Expr", body: [expr, :terminal(:times), expr], label: "multiply" },
+    Rule { head: "Expr", body: [:terminal(:number)] },
+  ])
+
+  words = "9 - 2 * 3 - 1".words().list()
+  var parser = Parser.new(grammar, matches)
+  for word in words { parser.feed(word) }  // This fails with Refused if a word doesn't fit.
+  Console.print("{parser.expected()}")     // [minus, times]
+
+  forest = parser.forest() else return Console.print("that's not a whole expression")
+  Console.print("{forest.count()}")  // 5
+
+  kept = forest.filter_by_precedence([
+    Level { associativity: :left, labels: ["subtract"] },
+    Level { associativity: :left, labels: ["multiply"] },
+  ]) else return Console.print("no reading is left")
+
+  // (Expr (Expr (Expr 9) - (Expr (Expr 2) * (Expr 3))) - (Expr 1))
+  for tree in kept.trees() { Console.print(tree.bracketed(position => words[position])) }
+}
+```
+
+demo/main.stet is a longer example, which completes and reads queries:
+
+    stet build demo/main.stet -o tmp/demo
+    tmp/demo "age > 30 and not" "admin or not banned and age > 30"
+
+## The calls
+| Call | What it does |
+|-|-|
+| `Grammar.new(start, rules)` | Prepares any list of rules. Terminals are values of your own type, and nonterminals are names. |
+| `grammar.unproductive_names()` | Lists the nonterminals that derive nothing, such as misspelled ones. |
+| `Parser.new(grammar, matches)` | Starts a parse. To try a token and go back, feed a copy. |
+| `parser.feed(token)`, `feed_all(tokens)` | Accepts a token, or fails with `Refused` and changes nothing. `feed_all` stops there. |
+| `parser.expected()` | Lists the terminals that some sentence continues with, before any filtering. |
+| `parser.is_complete()` | Says whether the tokens so far are a sentence. |
+| `parser.forest()` | Returns their derivations, or none if they aren't a sentence. |
+| `forest.count()`, `is_ambiguous()` | Counts the trees without listing them: `:finite(n)`, of any size, or `:infinite`. |
+| `forest.trees()` | Gives each tree once, as you ask for it. If there are infinitely many, it never ends, but reaches any one of them in time. |
+| `forest.only_tree()` | Returns the tree, or none if there are several. |
+| `forest.root()`, `node(id)`, `alternatives(id)`, `phrase(id, alternative)` | Walk the forest itself. forest.stet describes its layout. |
+| `tree.fold(of_token, of_phrase)` | Builds your own value from the leaves up. A token is given by its position, so keep your tokens. |
+| `tree.phrases()`, `bracketed(word)` | List a tree's phrases, or write it out. |
+
+A *phrase* is one use of a rule. It has the rule's position, head and label, and the span of tokens that it covers.
+
+## Filters
+A filter returns a new forest, or none if no tree is left, and you can filter that one again.
+- **`forest.filter(phrase => …)`** keeps the trees whose phrases all pass.
+- **`forest.filter_by_precedence(levels)`** ranks rules by their labels, from the loosest level to the tightest, and each level is `:left`, `:right` or `:neither`. It handles infix, prefix and postfix operators as yacc does, so with a loose `not`, `a * not b + c` has the one reading `a * not (b + c)`. A rule that isn't listed is never rejected.
+- **`forest.filter_in_context(top, child_context, keep)`** passes a value of your own down the tree, for a test that depends on what's above a phrase. tests/filters.tests uses it to give each `else` to the nearest `if`.
+
+## Speed
+Feeding takes at most cubic time and quadratic memory, and the forest takes at most cubic time and memory, counting a hash lookup as one step. Nothing recurses, so deep nesting is fine. Write a long list with left recursion, which is linear, since right recursion is quadratic. These times are from bench/main.stet:
+
+| Input | Tokens | Feeding | Forest | Counting |
+|-|-:|-:|-:|-:|
+| Unambiguous arithmetic | 1,000,001 | 0.2 s | 0.6 s | 0.2 s |
+| A right-recursive list | 5,000 | 0.5 s | 0.06 s | under 1 ms |
+| `S -> S S` and `S -> a` | 200 | 0.01 s | 0.04 s | 0.05 s |
+| The same | 400 | 0.06 s | 0.5 s | 0.8 s |
+
+## What's proved, and what's tested
+These are proved, for calls that return. The first two are about generic code, and are checked for Int and for the types that the demo and the benchmark use.
+- A refused token leaves the parser exactly as it was.
+- A token is accepted exactly when it matches a terminal that `expected()` lists. That the list is right is only tested.
+- The solver that finds nullable rules, useless rules and a forest's dead ends finds every fact that follows from its clauses, and no other. Writing those clauses is only tested.
+- Of two neighboring infix operators, the tighter one gets the operand between them, and associativity settles a tie. An operator with no rank is never rejected. Working out each rule's rank and operands, and applying that to a forest, are only tested.
+
+The rest is tested against slow models that share no code with the package, on awkward and random grammars with inputs of up to five tokens:
+- The parser accepts exactly the grammar's sentences, and expects exactly the terminals that one continues with.
+- The forest has each derivation once and nothing else, its count is right, and its iterator repeats no tree. Where there are over 100 derivations, the comparison covers the small ones and the first that are listed.
+- A filter keeps exactly the trees that pass it, and precedence leaves the tree that a shunting-yard parser builds.
+
+The cubic bound isn't proved. Tests check the forest's size, and run the benchmark under a time limit. Indexes and conversions that aren't proved safe are checked at run time.
