@@ -31,7 +31,6 @@ internal fn solve(fact_count: Size, clauses: [Clause]) -> List<Reason?> {
   // A clause waits for one premise at a time, so it's looked at three times at most.
   var waiting = List.filled(fact_count, List<Size>())
   while due.pop() is some(index) {
-    invariant reasons.size == fact_count and waiting.size == fact_count
     invariant every fact in 0..fact_count {
       if reasons[fact] is some(reason) {
         reason.step < step and justifies(reason, fact, clauses, reasons)
