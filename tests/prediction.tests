@@ -1,9 +1,11 @@
-// Compares the parser with a model that knows nothing of Earley's algorithm. It writes out the
-// grammar's sentences, cut off at a fixed length.
+// Compares the parser with two models that know nothing of Earley's algorithm. One writes out the
+// grammar's sentences, cut off at a fixed length. The other, for long inputs, is in spans.tests.
 
 import earley { Parser, Refused, Rule }
+import random
 import ./notation { fits, grammar_of, rules_of }
-import ./samples { awkward_grammars, random_grammar }
+import ./samples { awkward_grammars, large_sample, long_sentence, random_grammar }
+import ./spans { Spans }
 
 const longest_input = 4
 
@@ -72,4 +74,35 @@ test "awkward grammars predict what their sentences go on with" {
 
 test "random grammars predict what their sentences go on with" (seed: u32) {
   for variation in 0..8 { check_grammar(random_grammar(Int(seed) * 8 + variation)) }
+}
+
+// Feeds a sentence, with stray tokens among its own, and checks the parser at each one.
+fn check_long_input(grammar: Str, sentence: Str) {
+  rules = rules_of(grammar)
+  var parser = Parser.new(grammar_of(grammar), fits), fed = ""
+  for token in sentence.chars {
+    wanted = "abcd".char_list().filter(next => Spans.new(rules, "{fed}{next}").begins_sentence())
+    expect parser.expected().sorted() == wanted
+
+    for stray in "abcd".char_list().filter(letter => not wanted.has(letter)) {
+      expect parser.feed(stray) fails Refused { position: fed.size }
+    }
+
+    parser.feed(token)
+    fed.push_char(token)
+    expect parser.is_complete() == Spans.new(rules, fed).is_sentence()
+  }
+}
+
+test "awkward grammars predict exactly, all through a long input" {
+  var rng = random.new(1)
+  grammar = awkward_grammars[each(0..awkward_grammars.size)]
+  sentence = long_sentence(edit rng, grammar)
+  check_long_input(grammar, sentence)
+}
+
+test "large grammars predict exactly, all through a long input" (seed: u32) {
+  var rng = random.new(seed)
+  (grammar, sentence) = large_sample(edit rng)
+  check_long_input(grammar, sentence)
 }

@@ -1,6 +1,8 @@
 // Grammars and inputs for comparing the package with its models.
 
+import earley { Rule, Symbol }
 import random
+import ./notation { rules_of }
 
 // Each of these has tripped some Earley parser, or some way of building its forest.
 pub const awkward_grammars: List<Text> = [
@@ -29,6 +31,58 @@ pub fn random_grammar(seed: Int) -> Text {
   })
 
   rules.join("; ")
+}
+
+// Returns a large grammar, and one of its sentences that has 15 to 30 tokens.
+pub fn large_sample(edit rng: random.Rng) -> (Text, Text) {
+  loop {
+    grammar = large_grammar(edit rng)
+    sentence = long_sentence(edit rng, grammar)
+    if sentence.size >= 15 { return (grammar, sentence) }
+  }
+}
+
+// Returns 6 to 16 rules over six nonterminals and four terminals, with bodies of up to six symbols.
+fn large_grammar(edit rng: random.Rng) -> Text {
+  rules = List.filled_by(rng.between(6, 16), index => {
+    head = if index == 0 { "S" } else { pick(edit rng, "SSABCDE") }
+    size = [0, 1, 1, 1, 2, 2, 2, 3, 3, 4, 5, 6][rng.below(12)]
+    "{head} -> {List.filled_by(size, _ => pick(edit rng, "SSABCDEaabbcd")).join("")}"
+  })
+
+  rules.join("; ")
+}
+
+const longest_sentence = 30
+
+// Returns the longest of several random sentences, with a ? for some of its tokens. It's empty if
+// none was found.
+pub fn long_sentence(edit rng: random.Rng, grammar: Str) -> Text {
+  rules = rules_of(grammar)
+  var best = ""
+  for _ in 0..40 {
+    sentence = random_sentence(edit rng, rules) else continue
+    if sentence.size > best.size { best = sentence }
+  }
+
+  best
+}
+
+fn random_sentence(edit rng: random.Rng, rules: [Rule<Char>]) -> Text? {
+  var sentence = "", pending: List<Symbol<Char>> = [:nonterminal(rules[0].head)]
+  for _ in 0..10 * longest_sentence {
+    match pending.pop() else return sentence {
+      :terminal(letter) => sentence.push_char(if rng.chance(0.3) { '?' } else { letter })
+      :nonterminal(name) => {
+        rule = try rng.choice(rules.filter(each => each.head == name))
+        pending.append(rule.body.reversed())
+      }
+    }
+
+    if sentence.size > longest_sentence { break }
+  }
+
+  none
 }
 
 fn pick(edit rng: random.Rng, letters: Str) -> Text { "{Char(letters[rng.below(letters.size)])}" }
