@@ -1,6 +1,6 @@
 #!/bin/sh
 # Runs the benchmark, which panics at a wrong answer. It takes a few seconds, so the time limit only
-# catches a stage that has become much slower than it should be.
+# catches a stage that has become much slower than it should be. growth.py is the finer check.
 set -e
 mkdir -p tmp
 stet build bench/main.stet -o tmp/bench
