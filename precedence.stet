@@ -4,6 +4,8 @@
 // leave both `a * not (b + c)` and `(a * not b) + c`. So each phrase is compared with the operators
 // that stand on either side of it, however far up the tree they are.
 
+part proofs/precedence
+
 import graph { Graph }
 import ./forest { Place }
 import ./tables { Rule, Symbol, Tables }
