@@ -12,18 +12,7 @@ internal data Reason { clause: Size, step: Size }
 // Returns a reason for each fact that follows, and none for each that doesn't.
 internal fn solve(fact_count: Size, clauses: [Clause]) -> List<Reason?> {
   claim result.size == fact_count
-
-  // Nothing that follows is missed.
-  claim every clause in clauses {
-    if holds(clause.first, result) and holds(clause.second, result) {
-      holds(clause.conclusion, result)
-    }
-  }
-
-  // No argument is circular, so nothing else is found.
-  claim every fact in 0..fact_count {
-    if result[fact] is some(reason) { justifies(reason, fact, clauses, result) }
-  }
+  claim is_closed(clauses, result), is_justified(clauses, result)
 
   var reasons = List<Reason?>.filled(fact_count, none), step: Size = 0
   var due = List.filled_by(clauses.size, index => Size(index))
@@ -69,6 +58,22 @@ fn Clause.missing_premise(self, reasons: [Reason?]) -> u32? {
   if @first is some(premise) and not is_known(reasons, premise) { return premise }
   if @second is some(premise) and not is_known(reasons, premise) { return premise }
   none
+}
+
+// Nothing that follows is missed.
+internal spec fn is_closed(clauses: [Clause], reasons: [Reason?]) -> Bool {
+  every clause in clauses {
+    if holds(clause.first, reasons) and holds(clause.second, reasons) {
+      holds(clause.conclusion, reasons)
+    }
+  }
+}
+
+// No argument is circular, so nothing else is found.
+internal spec fn is_justified(clauses: [Clause], reasons: [Reason?]) -> Bool {
+  every fact in 0..reasons.size {
+    if reasons[fact] is some(reason) { justifies(reason, fact, clauses, reasons) }
+  }
 }
 
 spec fn holds(premise: u32?, reasons: [Reason?]) -> Bool {

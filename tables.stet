@@ -1,6 +1,9 @@
 // A grammar with its symbols numbered, and all that can be worked out before there's any input.
 
-import ./horn { Clause }
+part proofs/tables
+
+import ./horn { Clause, Reason }
+import ./language { Derivation, can_derive, is_rule }
 
 // Nonterminals are numbered in the order that they're first mentioned, beginning with this one.
 internal const start_symbol: u32 = 0
@@ -21,9 +24,26 @@ internal data Nonterminal {
   first_slots: List<u32>,
 }
 
-internal data Tables { nonterminals: List<Nonterminal>, rules: List<Rule>, slots: List<Slot> }
+internal type Tables {
+  internal readonly nonterminals: List<Nonterminal>,
+  internal readonly rules: List<Rule>,
+  internal readonly slots: List<Slot>,
+}
+  claim are_numbered(@rules, @nonterminals.size),
+    are_slots_of(@rules, @slots),
+    @slots.size < 1 << 32
+  claim every number, nonterminal in @nonterminals {
+    nonterminal.is_nullable == can_derive(@rules, number, with_terminals: false)
+  }
+  claim every number, nonterminal in @nonterminals {
+    are_first_slots(@rules, @slots, @slots.size, number, nonterminal.first_slots)
+  }
 
 internal fn Tables.new(names: [Text], take rules: List<Rule>) -> Tables {
+  proved require are_numbered(rules, names.size)
+  claim result.rules == rules, result.nonterminals.size == names.size
+  claim every number, name in names { result.nonterminals[number].name == name }
+
   slots = slots_of(rules)
   productive = derivable(names.size, rules, slots, with_terminals: true)
   nullable = derivable(names.size, rules, slots, with_terminals: false)
@@ -34,6 +54,22 @@ internal fn Tables.new(names: [Text], take rules: List<Rule>) -> Tables {
 
   var seen = Set<Rule>()
   for number, slot in slots {
+    invariant nonterminals.size == names.size
+    invariant every at, nonterminal in nonterminals {
+      nonterminal.name == names[at] and nonterminal.is_nullable == nullable[at]
+    }
+
+    invariant every at, nonterminal in nonterminals {
+      are_first_slots(rules, slots, number, at, nonterminal.first_slots)
+    }
+
+    invariant every rule: Rule {
+      seen.has(rule) == any at in 0..rules.size {
+        rules[at] == rule and first_slot(rules, at) < number and rest_derives(rules, at, 0, true)
+      }
+    }
+
+    proof slot_neighbors(rules, slots, number)
     rule = rules[slot.rule]
     if slot.dot == 0 and can_finish(rule, productive) and seen.add(rule) {
       nonterminals[rule.head].first_slots.push(u32(number))
@@ -44,9 +80,25 @@ internal fn Tables.new(names: [Text], take rules: List<Rule>) -> Tables {
 }
 
 fn slots_of(rules: [Rule]) -> List<Slot> {
+  claim are_slots_of(rules, result)
+
   var slots = List<Slot>()
   for number, rule in rules {
-    for dot in 0..=rule.body.size {
+    invariant slots.size == first_slot(rules, number)
+    invariant every at, slot in slots { is_slot(rules, at, slot) }
+    invariant every earlier in 0..number {
+      every dot in 0..=rules[earlier].body.size { has_slot(rules, slots, earlier, dot) }
+    }
+
+    for dot in 0..rule.body.size + 1 {
+      invariant slots.size == first_slot(rules, number) + dot
+      invariant every at, slot in slots { is_slot(rules, at, slot) }
+      invariant every earlier in 0..number {
+        every before in 0..=rules[earlier].body.size { has_slot(rules, slots, earlier, before) }
+      }
+
+      invariant every before in 0..dot { has_slot(rules, slots, number, before) }
+
       slots.push(Slot { rule: u32(number), dot: u32(dot), next: rule.body.get(dot) })
     }
   }
@@ -63,9 +115,26 @@ fn can_finish(rule: Rule, productive: [Bool]) -> Bool {
 
 // Says whether each nonterminal derives some string. Without terminals, that's the empty string.
 fn derivable(count: Size, rules: [Rule], slots: [Slot], with_terminals: Bool) -> List<Bool> {
-  // After the nonterminals' facts there's one for each slot: that the rest of its rule derives one.
+  require count + slots.size < 1 << 32
+  proved require are_numbered(rules, count), are_slots_of(rules, slots)
+  claim result.size == count
+  claim every number in 0..count { result[number] == can_derive(rules, number, with_terminals) }
+
+  clauses = clauses_of(count, rules, slots, with_terminals)
+  reasons = horn.solve(count + slots.size, clauses)
+  proof finds_what_derives(count, rules, slots, with_terminals, clauses, reasons)
+  reasons[..count].map(reason => reason is not none)
+}
+
+// After the nonterminals' facts there's one for each slot: that the rest of its rule derives one.
+fn clauses_of(count: Size, rules: [Rule], slots: [Slot], with_terminals: Bool) -> List<Clause> {
+  proved require are_numbered(rules, count)
+  claim are_clauses_for(count, rules, slots, with_terminals, slots.size, result)
+
   var clauses = List<Clause>()
   for number, slot in slots {
+    invariant are_clauses_for(count, rules, slots, with_terminals, number, clauses)
+
     rest = u32(count + number)
     if slot.dot == 0 {
       clauses.push(Clause { conclusion: rules[slot.rule].head, first: rest })
@@ -82,5 +151,83 @@ fn derivable(count: Size, rules: [Rule], slots: [Slot], with_terminals: Bool) ->
     }
   }
 
-  horn.solve(count + slots.size, clauses)[..count].map(reason => reason is not none)
+  clauses
+}
+
+// Whether every nonterminal in the rules has a number below `count`.
+internal spec fn are_numbered(rules: [Rule], count: Int) -> Bool {
+  every rule in rules {
+    rule.head < count and every symbol in rule.body {
+      if symbol is :nonterminal(number) { number < count }
+    }
+  }
+}
+
+internal spec fn first_slot(rules: [Rule], rule: Int) -> Int {
+  claim result >= 0
+
+  if rule <= 0 { return 0 }
+  first_slot(rules, rule - 1) + (rules.get(rule - 1)?.body.size else 0) + 1
+}
+
+internal spec fn slot_of(rules: [Rule], derivation: Derivation) -> Int {
+  first_slot(rules, derivation.rule()) + derivation.dot()
+}
+
+internal spec fn are_slots_of(rules: [Rule], slots: [Slot]) -> Bool {
+  opaque
+  (every number, slot in slots { is_slot(rules, number, slot) }) and every rule in 0..rules.size {
+    every dot in 0..=rules[rule].body.size { has_slot(rules, slots, rule, dot) }
+  }
+}
+
+internal spec fn is_slot(rules: [Rule], number: Int, slot: Slot) -> Bool {
+  rule = rules.get(slot.rule) else return false
+  number == first_slot(rules, slot.rule) + slot.dot
+    and slot.dot <= rule.body.size
+    and slot.next == rule.body.get(slot.dot)
+}
+
+spec fn has_slot(rules: [Rule], slots: [Slot], rule: Int, dot: Int) -> Bool {
+  slots.get(first_slot(rules, rule) + dot) is some(slot) and slot.rule == rule and slot.dot == dot
+}
+
+// Whether each of a rule's symbols from `dot` on derives some string.
+internal spec fn rest_derives(rules: [Rule], rule: Int, dot: Int, with_terminals: Bool) -> Bool {
+  body = rules.get(rule)?.body else return false
+  every at in max(dot, 0)..body.size {
+    match body[at] {
+      :terminal(_) => with_terminals
+      :nonterminal(number) => can_derive(rules, number, with_terminals)
+    }
+  }
+}
+
+// Whether some derivation can use this rule.
+internal spec fn is_usable(rules: [Rule], rule: Int) -> Bool {
+  opaque
+  is_rule(rules, rule) and rest_derives(rules, rule, 0, with_terminals: true)
+}
+
+// Whether these are the slots below `limit` that begin a nonterminal's usable rules.
+spec fn are_first_slots(
+  rules: [Rule],
+  slots: [Slot],
+  limit: Int,
+  nonterminal: Int,
+  found: [u32],
+) -> Bool {
+  every number: u32 {
+    found.has(number) == (number < limit and begins_rule_of(rules, slots, nonterminal, number))
+  }
+}
+
+internal spec fn begins_rule_of(
+  rules: [Rule],
+  slots: [Slot],
+  nonterminal: Int,
+  number: Int,
+) -> Bool {
+  slot = slots.get(number) else return false
+  slot.dot == 0 and is_usable(rules, slot.rule) and rules[slot.rule].head == nonterminal
 }
