@@ -6,7 +6,10 @@ import ./chart { Chart }
 import ./derivations
 import ./forest
 import ./grammar
+import ./language { begins_sentence, is_sentence }
+import ./numbering { has_no_repeats }
 import ./precedence
+import ./tables
 import ./tree
 
 pub type Symbol<Terminal: Owned> = grammar.Symbol<Terminal>
@@ -43,13 +46,15 @@ pub type Parser<Token, Terminal: Key + Copy + Owned> {
   matches: fn(Token, Terminal) -> Bool,
   chart: Chart,
 }
+  claim has_no_repeats(@terminals)
 
 // A token may match several terminals, and the parser then follows all of them.
 pub fn Parser.new(
   language: Grammar<Terminal>,
   take matches: fn(Token, Terminal) -> Bool,
 ) -> Parser<Token, Terminal> {
-  claim result.token_count() == 0
+  claim result.token_count() == 0, result.input().size == 0
+  claim result.rules() == language.tables.rules, identical(result.terminals, language.terminals)
 
   Parser { terminals: language.terminals, matches, chart: Chart.new(language.tables) }
 }
@@ -60,11 +65,21 @@ pub fn Parser.token_count(self) -> Size { @chart.token_count() }
 // Returns each terminal that some sentence continues with, in the order that the rules first
 // mention them. It knows nothing of filters.
 pub fn Parser.expected(self) -> List<Terminal> {
+  claim every terminal in result { @terminals.has(terminal) }, has_no_repeats(result)
+  claim every number: u32 {
+    (@terminals.get(number) is some(terminal) and result.has(terminal))
+      == begins_sentence(@rules(), @input() + [[number]])
+  }
+
   @chart.expected().map(number => @terminals[number])
 }
 
 // Says whether the tokens so far are a whole sentence. More may still be able to follow.
-pub fn Parser.is_complete(self) -> Bool { @chart.is_complete() }
+pub fn Parser.is_complete(self) -> Bool {
+  claim result == is_sentence(@rules(), @input())
+
+  @chart.is_complete()
+}
 
 // Accepts the token if it matches an expected terminal. Otherwise it fails, and changes nothing.
 pub fn Parser.feed(edit self, token: Token) fails Refused {
@@ -72,6 +87,18 @@ pub fn Parser.feed(edit self, token: Token) fails Refused {
     succeeds == any terminal in offered { @matches(token, terminal) }
   }
 
+  claim if succeeds {
+    @input().size == @token_count()
+      and @input()[..@token_count() - 1] == (old self).input()
+      and every number: u32 {
+        @input()[@token_count() - 1].has(number)
+          == (begins_sentence(@rules(), (old self).input() + [[number]])
+            and @terminals.get(number) is some(terminal)
+            and @matches(token, terminal))
+      }
+  }
+
+  claim @rules() == (old self).rules(), identical(@terminals, old @terminals)
   claim if fails { identical(self, old self) }
   claim if succeeds { @token_count() == (old self).token_count() + 1 }
 
@@ -92,3 +119,10 @@ pub fn Parser.forest(self) -> Forest? {
 
   if @is_complete() { derivations.forest_of(@chart) } else { none }
 }
+
+// The claims are about rules and terminals as Grammar.new numbers them.
+spec fn Parser.rules(self) -> [tables.Rule] { @chart.tables.rules }
+
+// For each token that has been accepted, the expected terminals that it matched. items.stet shows
+// that the others make no difference.
+spec fn Parser.input(self) -> [[u32]] { @chart.input }

@@ -1,6 +1,6 @@
 // A context-free grammar, as its user writes it.
 
-import ./numbering { number_of }
+import ./numbering { has_no_repeats, number_of }
 import ./tables { Tables, start_symbol }
 
 // A terminal is a value of your own type, and a nonterminal is known by its name.
@@ -15,6 +15,7 @@ pub type Grammar<Terminal: Key + Copy + Owned> {
   internal readonly terminals: Frozen<List<Terminal>>,
   internal readonly tables: Frozen<Tables>,
 }
+  claim has_no_repeats(@terminals)
 
 // Accepts any rules at all. A rule that's the same as an earlier one, label and all, adds nothing.
 pub fn Grammar.new(start: Str, rules: [Rule<Terminal>]) -> Grammar<Terminal> {
@@ -24,7 +25,7 @@ pub fn Grammar.new(start: Str, rules: [Rule<Terminal>]) -> Grammar<Terminal> {
     is_rule_for(result.names(), result.terminals, result.tables.rules[at], rule)
   }
 
-  claim has_no_repeats(result.names()), has_no_repeats(result.terminals)
+  claim has_no_repeats(result.names())
 
   var terminals = Set<Terminal>(), names = Set<Text>(), numbered = List<tables.Rule>()
   names.add(start)
@@ -106,11 +107,5 @@ spec fn is_symbol_for<Terminal: Key + Copy + Owned>(
   match given {
     :terminal(terminal) => numbered is :terminal(number) and terminals.get(number) == terminal
     :nonterminal(name) => numbered is :nonterminal(number) and names.get(number) == name
-  }
-}
-
-spec fn has_no_repeats<T: Equal>(items: [T]) -> Bool {
-  every later in 0..items.size {
-    every earlier in 0..later { items[earlier] != items[later] }
   }
 }

@@ -93,3 +93,32 @@ internal spec fn Derivation.reads(self, rules: [Rule], input: [[u32]], start: In
     }
   }
 }
+
+// Whether it derives a sentence that the input is the beginning of, or the whole of.
+internal spec fn Derivation.continues(self, rules: [Rule], input: [[u32]]) -> Bool {
+  @derives(rules, start_symbol) and @reads(rules, input, 0) and @length() >= input.size
+}
+
+// Whether it's a derivation of exactly this input.
+internal spec fn Derivation.parses(self, rules: [Rule], input: [[u32]]) -> Bool {
+  @continues(rules, input) and @length() == input.size
+}
+
+internal spec fn begins_sentence(rules: [Rule], input: [[u32]]) -> Bool {
+  any whole: Derivation { whole.continues(rules, input) }
+}
+
+internal spec fn is_sentence(rules: [Rule], input: [[u32]]) -> Bool {
+  any whole: Derivation { whole.parses(rules, input) }
+}
+
+// The number of its steps, with two for each that takes in a phrase.
+internal spec fn Derivation.weight(self) -> Int {
+  claim result >= 0
+
+  match self {
+    :begin(_) => 0
+    :token(before) => before.weight() + 1
+    :phrase(before, inner) => before.weight() + inner.weight() + 2
+  }
+}

@@ -11,3 +11,9 @@ internal fn number_of<K: Key + Copy + Owned>(edit known: Set<K>, key: K) -> u32 
   known.add(key)
   u32(known.size - 1)
 }
+
+internal spec fn has_no_repeats<T: Equal>(items: [T]) -> Bool {
+  every later in 0..items.size {
+    every earlier in 0..later { items[earlier] != items[later] }
+  }
+}
