@@ -17,7 +17,13 @@ internal fn forest_of(source: Chart) -> Forest {
 
   reader = Reader { source, under_way: source.items_under_way() }
   root = Span { subject: :nonterminal(start_symbol), start: 0, end: u32(source.token_count()) }
-  forest.grow(source.tables, root, (span, edit builder) => reader.expand(span, edit builder))
+  var builder = Builder.new(root)
+  while builder.next_key() is some(span) {
+    node = reader.expand(span, edit builder)
+    builder.end_node(node)
+  }
+
+  Forest.new(source.tables, builder.finish())
 }
 
 fn Reader.expand(self, span: Span, edit builder: Builder<Span>) -> Node {

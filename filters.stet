@@ -25,24 +25,32 @@ pub fn Forest.filter_in_context<Context: Key + Copy + Owned, E>(
   child_context: fn(Context, Place) -> Context fails E,
   keep: fn(Context, Phrase) -> Bool fails E,
 ) -> Forest? fails E {
-  copies = grow(@tables, (@root(), top), ((id, context), edit builder) => {
-    node = @nodes[id]
-    for of_one_rule in @alternatives(id).chunks_by(alternative => alternative.rule) {
-      first = of_one_rule[0]
-      if node.kind is :nonterminal and not keep(context, @phrase(id, first)) { continue }
+  var builder = Builder.new((@root(), top))
+  while builder.next_key() is some((id, context)) {
+    node = @node(id)
 
-      // A token has no phrase to test, so one copy of it serves every context.
-      has_phrase = first.last is some(last) and @nodes[last].kind is :nonterminal
-      inner = if has_phrase { child_context(context, @last_place(node, first.rule)) } else { top }
-      for Alternative { rule, prefix, last } in of_one_rule {
+    // The alternatives of one rule are together, so the closures are asked once for each rule.
+    var asked: u32? = none, is_kept = true, inner = copy top
+    for alternative in @alternatives(id) {
+      Alternative { rule, prefix, last } = alternative
+      if rule != asked {
+        asked = rule
+        is_kept = node.kind is not :nonterminal or keep(context, @phrase(id, alternative))
+
+        // A token has no phrase to test, so one copy of it serves every context.
+        has_phrase = is_kept and last is some(child) and @node(child).kind is :nonterminal
+        inner = if has_phrase { child_context(context, @last_place(node, rule)) } else { top }
+      }
+
+      if is_kept {
         builder.add(rule, prefix.map(child => (child, context)), last.map(child => (child, inner)))
       }
     }
 
-    node
-  })
+    builder.end_node(node)
+  }
 
-  copies.without_dead_ends()
+  Forest.new(@tables, try builder.finish().without_dead_ends())
 }
 
 // Keeps the trees that respect these levels, which go from the loosest to the tightest. It works
@@ -65,22 +73,25 @@ fn Forest.last_place(self, node: Node, rule: u32) -> Place {
 }
 
 // Drops whatever is part of no whole tree, such as a cycle that has lost its way out.
-fn Forest.without_dead_ends(self) -> Forest? {
+fn Layout.without_dead_ends(self) -> Layout? {
   finishing = @finishing_alternatives()
-  if finishing[@root()] is none { return none }
+  if finishing[NodeId(0)] is none { return none }
 
-  grow(@tables, @root(), (id, edit builder) => {
+  var builder = Builder.new(NodeId(0))
+  while builder.next_key() is some(id) {
     for Alternative { rule, prefix, last } in @alternatives(id) {
       if @has_tree(prefix, finishing) and @has_tree(last, finishing) {
         builder.add(rule, prefix, last)
       }
     }
 
-    @nodes[id]
-  })
+    builder.end_node(@nodes[id])
+  }
+
+  builder.finish()
 }
 
-fn Forest.has_tree(self, child: NodeId?, finishing: SideTable<NodeId, Size?>) -> Bool {
+fn Layout.has_tree(self, child: NodeId?, finishing: SideTable<NodeId, Size?>) -> Bool {
   number = @premise(child) else return true
   finishing[NodeId(number)] is not none
 }

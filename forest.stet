@@ -5,7 +5,7 @@
 // is what keeps the forest's size cubic. A tree is a choice of one alternative at each node that
 // it reaches.
 
-part filters, listing
+part filters, layout, listing
 
 import big { Nat }
 import graph { Graph }
@@ -16,7 +16,7 @@ import ./tables { Tables }
 import ./tree { Tree }
 
 // `Int(id)` is below the forest's `node_count()`. An id means nothing to any other forest.
-pub type NodeId = index of Forest.nodes
+pub type NodeId = index of Layout.nodes
 
 // A prefix is the first so many symbols of a rule, and never all of them.
 pub type NodeKind = token | nonterminal | prefix(u32)
@@ -32,32 +32,27 @@ pub data Alternative { rule: u32, prefix: NodeId?, last: NodeId? }
 pub data Phrase { rule: Size, head: Str, label: Str, start: Size, end: Size }
 
 // Every node is part of some whole tree, so a forest has at least one.
-pub type Forest {
-  internal readonly tables: Frozen<Tables>,
-  nodes: List<Node>,
+pub type Forest { internal readonly tables: Frozen<Tables>, layout: Layout }
 
-  // The alternatives of node n are those from `offsets[n]` up to `offsets[n + 1]`.
-  offsets: List<Size>,
-  packed: List<Alternative>,
+internal fn Forest.new(take tables: Frozen<Tables>, take layout: Layout) -> Forest {
+  Forest { tables, layout }
 }
 
 // Returns the node for the start symbol and all the tokens.
 pub fn Forest.root(self) -> NodeId { NodeId(0) }
 
-pub fn Forest.node_count(self) -> Size { @nodes.size }
-pub fn Forest.alternative_count(self) -> Size { @packed.size }
-pub fn Forest.node(self, id: NodeId) -> Node { @nodes[id] }
+pub fn Forest.node_count(self) -> Size { @layout.nodes.size }
+pub fn Forest.alternative_count(self) -> Size { @layout.packed.size }
+pub fn Forest.node(self, id: NodeId) -> Node { @layout.nodes[id] }
 
 // A token has no alternatives, and any other node has at least one. Those of one rule are together.
-pub fn Forest.alternatives(self, id: NodeId) -> [Alternative] {
-  @packed[@offsets[Int(id)]..@offsets[Int(id) + 1]]
-}
+pub fn Forest.alternatives(self, id: NodeId) -> [Alternative] { @layout.alternatives(id) }
 
 // Describes one of the alternatives of a nonterminal's node.
 pub fn Forest.phrase(self, id: NodeId, alternative: Alternative) -> Phrase {
   require @node(id).kind is :nonterminal
 
-  phrase_of(@tables, alternative.rule, @nodes[id].start, @nodes[id].end)
+  phrase_of(@tables, alternative.rule, @node(id).start, @node(id).end)
 }
 
 internal fn phrase_of(tables: Tables, rule: u32, start: u32, end: u32) -> Phrase {
@@ -67,7 +62,7 @@ internal fn phrase_of(tables: Tables, rule: u32, start: u32, end: u32) -> Phrase
 
 // Says whether there's more than one tree, without counting them.
 pub fn Forest.is_ambiguous(self) -> Bool {
-  @packed.size > @nodes.count(node => node.kind is not :token)
+  @layout.packed.size > @layout.nodes.count(node => node.kind is not :token)
 }
 
 pub type TreeCount = finite(Nat) | infinite
@@ -87,10 +82,10 @@ pub fn Forest.count(self) -> TreeCount {
   children_first = @as_graph().reverse_toposort() catch _ { return :infinite }
 
   one = Nat.from_u64(1)
-  var counts = SideTable<NodeId, Nat>.filled(@nodes, one)
+  var counts = SideTable<NodeId, Nat>.filled(@layout.nodes, one)
   for number in children_first {
     id = NodeId(number)
-    if @nodes[id].kind is :token { continue }
+    if @node(id).kind is :token { continue }
 
     var total = Nat.zero()
     for Alternative { prefix, last, .. } in @alternatives(id) {
@@ -106,37 +101,10 @@ pub fn Forest.count(self) -> TreeCount {
 }
 
 fn Forest.as_graph(self) -> Graph {
-  Graph.filled_by(@nodes.size, (edit edges, number) => {
+  Graph.filled_by(@layout.nodes.size, (edit edges, number) => {
     for alternative in @alternatives(NodeId(number)) {
       if alternative.prefix is some(child) { edges.add(Int(child)) }
       if alternative.last is some(child) { edges.add(Int(child)) }
     }
   })
-}
-
-// Collects a new forest's alternatives. A node is named by a key, and equal keys share one node.
-internal type Builder<K: Key + Copy + Owned> { keys: Set<K>, packed: List<Alternative> }
-
-internal fn Builder.add(edit self, rule: u32, prefix: K?, last: K?) {
-  @packed.push(Alternative { rule, prefix: @id_of(prefix), last: @id_of(last) })
-}
-
-fn Builder.id_of(edit self, key: K?) -> NodeId? { NodeId(number_of(edit @keys, try key)) }
-
-// Builds the forest of all that the root leads to. `expand` is called once for each key. It adds
-// that node's alternatives, and returns the node.
-internal fn grow<K: Key + Copy + Owned, E>(
-  take tables: Frozen<Tables>,
-  root: K,
-  expand: fn(K, edit Builder<K>) -> Node fails E,
-) -> Forest fails E {
-  var builder = Builder<K> { keys: Set.of([root]), packed: [] }
-  var nodes = List<Node>(), offsets: List<Size> = [0]
-  while nodes.size < builder.keys.size {
-    key = copy builder.keys.key_at(nodes.size)
-    nodes.push(expand(key, edit builder))
-    offsets.push(builder.packed.size)
-  }
-
-  Forest { tables, nodes, offsets, packed: take builder.packed }
 }

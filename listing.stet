@@ -11,7 +11,7 @@ part of forest
 // n + 1.
 data Variation { base: Size, visit: Size, alternative: Size }
 
-// An alternative is a position in the forest's `packed`. A token has none.
+// An alternative is a position in the layout's `packed`. A token has none.
 data Visit { id: NodeId, alternative: Size? }
 
 // An iterator, whose memory grows by a few words for each tree.
@@ -24,7 +24,9 @@ pub type Trees {
 }
 
 // Returns the trees one at a time. If there are infinitely many, the loop has to stop itself.
-pub fn Forest.trees(self) -> Trees { Trees { source: self, usual: @finishing_alternatives() } }
+pub fn Forest.trees(self) -> Trees {
+  Trees { source: self, usual: @layout.finishing_alternatives() }
+}
 
 // Returns the tree if there's just one, and none if the forest is ambiguous.
 pub fn Forest.only_tree(self) -> Tree? {
@@ -49,7 +51,7 @@ fn Trees.add_variations(edit self, base: Size) {
   first_free = if base == 0 { 0 } else { @variations[base - 1].visit + 1 }
   for visit in first_free..visits.size {
     node = Int(visits[visit].id)
-    for alternative in @source.offsets[node]..@source.offsets[node + 1] {
+    for alternative in @source.layout.offsets[node]..@source.layout.offsets[node + 1] {
       if alternative != visits[visit].alternative {
         @variations.push(Variation { base, visit, alternative })
       }
@@ -71,7 +73,7 @@ fn Trees.visits(self, tree_number: Size) -> List<Visit> {
     alternative = if is_departure { departures.pop()?.alternative } else { @usual[id] }
     visits.push(Visit { id, alternative })
 
-    taken = @source.packed[alternative else continue]
+    taken = @source.layout.packed[alternative else continue]
     if taken.prefix is some(child) { pending.push(child) }
     if taken.last is some(child) { pending.push(child) }
   }
@@ -82,36 +84,14 @@ fn Trees.visits(self, tree_number: Size) -> List<Visit> {
 fn Forest.tree_of(self, visits: [Visit]) -> Tree {
   var steps = List<tree.Step>()
   for visit in reverse visits {
-    Node { kind, start, end } = @nodes[visit.id]
+    Node { kind, start, end } = @node(visit.id)
     match (kind, visit.alternative) {
       (:prefix(_), _) => {}
       (_, none) => steps.push(:token(start))
-      (_, some(taken)) => steps.push(:phrase(tree.Use { rule: @packed[taken].rule, start, end }))
+      (_, some(taken)) =>
+        steps.push(:phrase(tree.Use { rule: @layout.packed[taken].rule, start, end }))
     }
   }
 
   Tree { tables: @tables, steps }
-}
-
-// Chooses an alternative for each node, so that following the choices never goes round a cycle. A
-// node gets none if it's a token or has no finite tree.
-fn Forest.finishing_alternatives(self) -> SideTable<NodeId, Size?> {
-  var clauses = List<horn.Clause>()
-  for id: NodeId, _ in @nodes {
-    for Alternative { prefix, last, .. } in @alternatives(id) {
-      clauses.push(horn.Clause {
-        conclusion: u32(id),
-        first: @premise(prefix),
-        second: @premise(last),
-      })
-    }
-  }
-
-  SideTable { items: horn.solve(@nodes.size, clauses).map(reason => reason?.clause) }
-}
-
-// Returns a child's number, unless it's a token or absent, and so needs no tree of its own.
-fn Forest.premise(self, child: NodeId?) -> u32? {
-  id = try child
-  if @nodes[id].kind is :token { none } else { u32(id) }
 }
