@@ -98,7 +98,7 @@ internal fn Chart.is_complete(self) -> Bool {
 
 // Returns the items that finish one of a nonterminal's rules at `end`, in order of their origins.
 internal fn Chart.finished(self, nonterminal: u32, end: Size) -> [Entry] {
-  claim is_in_order(result), has_no_repeats(result)
+  claim end <= @input.size, is_in_order(result), has_no_repeats(result)
   claim every entry: Entry {
     result.has(entry)
       == (entry.symbol == nonterminal and belongs(@tables, @input, end, :finished, entry))
@@ -113,11 +113,34 @@ internal fn Chart.finished(self, nonterminal: u32, end: Size) -> [Entry] {
 
 // Returns each item that's partway through its rule and waits for a nonterminal, with its column.
 internal fn Chart.items_under_way(self) -> Set<(Item, u32)> {
+  claim every item: Item {
+    every end: u32 {
+      result.has((item, end)) == (end <= @input.size and @is_under_way(item, end))
+    }
+  }
+
   var found = Set<(Item, u32)>()
   for position, column in @columns {
-    for Entry { item, .. } in column.waiting {
+    invariant every item: Item {
+      every end: u32 {
+        found.has((item, end)) == (end < position and @is_under_way(item, end))
+      }
+    }
+
+    spec before = found
+    for done, Entry { item, .. } in column.waiting {
+      invariant every other: Item {
+        every end: u32 {
+          found.has((other, end))
+            == (before.has((other, end))
+              or (end == position and has_under_way(@tables, column.waiting[..done], other)))
+        }
+      }
+
       if @tables.slots[item.slot].dot > 0 { found.add((item, u32(position))) }
     }
+
+    proof waiting_are_under_way(self, position)
   }
 
   found
@@ -244,6 +267,13 @@ fn filed_under(entries: [Entry], symbol: u32) -> [Entry] {
 
   rest = entries[entries.partition_point(entry => entry.symbol < symbol)..]
   rest[..rest.partition_point(entry => entry.symbol == symbol)]
+}
+
+internal spec fn Chart.is_under_way(self, item: Item, end: Int) -> Bool {
+  slot = @tables.slots.get(item.slot) else return false
+  slot.dot > 0
+    and slot.next is some(:nonterminal(_))
+    and is_item(@tables.rules, @input, item.slot, item.origin, end)
 }
 
 // The three lists that an item can be filed in.

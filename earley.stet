@@ -6,7 +6,7 @@ import ./chart { Chart }
 import ./derivations
 import ./forest
 import ./grammar
-import ./language { begins_sentence, is_sentence }
+import ./language { Derivation, begins_sentence, is_sentence }
 import ./numbering { has_no_repeats }
 import ./precedence
 import ./tables
@@ -116,6 +116,11 @@ pub fn Parser.feed_all(edit self, tokens: [Token]) fails Refused {
 // still be fed afterward.
 pub fn Parser.forest(self) -> Forest? {
   claim (result is not none) == @is_complete()
+  claim if result is some(found) {
+    found.layout.is_well_formed() and every derivation: Derivation {
+      found.has(derivation) == derivation.parses(@rules(), @input())
+    }
+  }
 
   if @is_complete() { derivations.forest_of(@chart) } else { none }
 }

@@ -5,11 +5,12 @@
 // is what keeps the forest's size cubic. A tree is a choice of one alternative at each node that
 // it reaches.
 
-part filters, layout, listing
+part filters, layout, listing, meaning, proofs/forest
 
 import big { Nat }
 import graph { Graph }
 import ./horn
+import ./language { Derivation }
 import ./numbering { number_of }
 import ./precedence { BadLevels, Level, Neighbors }
 import ./tables { Tables }
@@ -32,9 +33,11 @@ pub data Alternative { rule: u32, prefix: NodeId?, last: NodeId? }
 pub data Phrase { rule: Size, head: Str, label: Str, start: Size, end: Size }
 
 // Every node is part of some whole tree, so a forest has at least one.
-pub type Forest { internal readonly tables: Frozen<Tables>, layout: Layout }
+pub type Forest { internal readonly tables: Frozen<Tables>, internal readonly layout: Layout }
 
 internal fn Forest.new(take tables: Frozen<Tables>, take layout: Layout) -> Forest {
+  claim identical(result.tables, tables), identical(result.layout, layout)
+
   Forest { tables, layout }
 }
 

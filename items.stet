@@ -212,6 +212,92 @@ internal proof fn completed_is_item(
   }
 }
 
+// Whether a derivation is at this slot, and covers the tokens from `start` to `end`.
+internal spec fn covers(
+  rules: [Rule],
+  input: [[u32]],
+  derivation: Derivation,
+  slot: Int,
+  start: Int,
+  end: Int,
+) -> Bool {
+  derivation.is_valid(rules)
+    and slot_of(rules, derivation) == slot
+    and derivation.reads(rules, input, start)
+    and start + derivation.length() == end
+}
+
+internal proof fn item_has_derivation(
+  rules: [Rule],
+  input: [[u32]],
+  slot: Int,
+  origin: Int,
+  end: Int,
+) {
+  require is_item(rules, input, slot, origin, end)
+  claim any derivation: Derivation { covers(rules, input, derivation, slot, origin, end) }
+
+  unfold is_item(rules, input, slot, origin, end)
+}
+
+// Where one derivation of a nonterminal is in the chart, so is any other from the same origin.
+internal proof fn sibling_is_item(
+  tables: Tables,
+  input: [[u32]],
+  slot: Int,
+  origin: Int,
+  end: Int,
+  sibling: Derivation,
+) {
+  require is_item(tables.rules, input, slot, origin, end), sibling.is_valid(tables.rules)
+  require is_usable(tables.rules, sibling.rule()), sibling.reads(tables.rules, input, origin)
+  require tables.slots.get(slot) is some(own)
+    and tables.rules.get(own.rule)?.head == sibling.head(tables.rules)
+
+  spec goal =
+    is_item(tables.rules, input, slot_of(tables.rules, sibling), origin, origin + sibling.length())
+  claim goal
+
+  unfold is_item(tables.rules, input, slot, origin, end)
+  prove every stack: Stack {
+    if stack.shows(tables.rules, input, slot, origin, end) { goal }
+  } by {
+    if stack is :on(below, top) {
+      top_is_item(tables, input, below, top)
+      top_is_item(tables, input, below, sibling)
+    }
+  }
+}
+
+// Where an item waits for a nonterminal, each derivation of that is in the chart.
+internal proof fn inner_is_item(
+  tables: Tables,
+  input: [[u32]],
+  slot: Int,
+  origin: Int,
+  middle: Int,
+  inner: Derivation,
+) {
+  require is_item(tables.rules, input, slot, origin, middle)
+  require inner.is_valid(tables.rules),
+    inner.next(tables.rules) is none,
+    inner.reads(tables.rules, input, middle)
+  require tables.slots.get(slot)?.next == :nonterminal(inner.head(tables.rules))
+
+  spec goal =
+    is_item(tables.rules, input, slot_of(tables.rules, inner), middle, middle + inner.length())
+  claim goal
+
+  whole_is_usable(tables.rules, inner)
+  unfold is_item(tables.rules, input, slot, origin, middle)
+  prove every stack: Stack {
+    if stack.shows(tables.rules, input, slot, origin, middle) { goal }
+  } by {
+    if stack is :on(below, top) { top_is_item(tables, input, below, top) }
+    top_is_item(tables, input, stack, inner)
+  }
+}
+
 // A nullable nonterminal derives the empty string at any position.
 internal proof fn nullable_spans(rules: [Rule], input: [[u32]], nonterminal: u32, position: Int) {
   require can_derive(rules, nonterminal, with_terminals: false)

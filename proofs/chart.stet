@@ -332,3 +332,28 @@ proof fn completion_is_exact(tables: Tables, input: [[u32]], entries: [Entry]) {
     prove entries.has(entries[0])
   }
 }
+
+spec fn has_under_way(tables: Tables, entries: [Entry], item: Item) -> Bool {
+  tables.slots.get(item.slot) is some(slot)
+    and slot.dot > 0
+    and any entry in entries { entry.item == item }
+}
+
+proof fn waiting_are_under_way(chart: Chart, end: Int) {
+  require 0 <= end < chart.columns.size
+
+  spec waiting = chart.columns[end].waiting
+  claim every item: Item {
+    has_under_way(chart.tables, waiting, item) == chart.is_under_way(item, end)
+  }
+
+  prove are_entries(chart.tables, chart.input, end, :waiting, waiting)
+  prove every entry in waiting { belongs(chart.tables, chart.input, end, :waiting, entry) }
+  prove every item: Item {
+    if chart.is_under_way(item, end) { has_under_way(chart.tables, waiting, item) }
+  } by {
+    if chart.tables.slots.get(item.slot)?.next is some(:nonterminal(symbol)) {
+      prove waiting.has(Entry { symbol, item })
+    }
+  }
+}
