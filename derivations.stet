@@ -25,7 +25,6 @@ type Reader { source: read Chart, under_way: Set<(Item, u32)> }
 internal fn forest_of(source: Chart) -> Forest {
   require source.is_complete()
   claim identical(result.tables, source.tables)
-  claim result.layout.is_well_formed(), result.layout.has_no_dead_ends()
   claim every derivation: Derivation {
     result.has(derivation) == derivation.parses(source.tables.rules, source.input)
   }

@@ -11,6 +11,8 @@ pub data Place { rule: Size, head: Str, label: Str, position: Size, is_last: Boo
 
 // Keeps the trees whose phrases all pass the test. Returns none if that leaves no tree.
 pub fn Forest.filter<E>(self, keep: fn(Phrase) -> Bool fails E) -> Forest? fails E {
+  claim if succeeds and result is some(kept) { kept.is_part_of(self) }
+
   @filter_in_context(true, (_, _) => true, (_, phrase) => keep(phrase))
 }
 
@@ -25,13 +27,23 @@ pub fn Forest.filter_in_context<Context: Key + Copy + Owned, E>(
   child_context: fn(Context, Place) -> Context fails E,
   keep: fn(Context, Phrase) -> Bool fails E,
 ) -> Forest? fails E {
+  claim if succeeds and result is some(kept) { kept.is_part_of(self) }
+
   var builder = Builder.new((@root(), top))
   while builder.next_key() is some((id, context)) {
+    invariant builder.root().0 == @root(), builder.ways.size == 0
+    invariant every row in builder.rows { is_copied_row(@layout, row, key => key.0) }
+
+    spec before = builder
     node = @node(id)
 
     // The alternatives of one rule are together, so the closures are asked once for each rule.
     var asked: u32? = none, is_kept = true, inner = copy top
-    for alternative in @alternatives(id) {
+    for done, alternative in @alternatives(id) {
+      invariant builder.is_at_same_node(before)
+      invariant is_selection(originals(builder.ways, key => key.0), @layout.row(Int(id))[..done])
+
+      proof is_new_alternative(@layout, Int(id), done)
       Alternative { rule, prefix, last } = alternative
       if rule != asked {
         asked = rule
@@ -47,15 +59,22 @@ pub fn Forest.filter_in_context<Context: Key + Copy + Owned, E>(
       }
     }
 
+    prove is_copied_row(@layout, Row { key: (id, context), node, ways: builder.ways }, key => key.0)
     builder.end_node(node)
   }
 
-  Forest.new(@tables, try builder.finish().without_dead_ends())
+  spec rows = builder.rows
+  copies = builder.finish()
+  proof rows_make_a_copy(@layout, rows, copies, key => key.0)
+  proof copy_has_no_more(@layout, copies, rows.map(row => row.key.0))
+  Forest.new(@tables, try copies.without_dead_ends())
 }
 
 // Keeps the trees that respect these levels, which go from the loosest to the tightest. It works
 // for infix, prefix and postfix operators, and never rejects a rule whose label isn't listed.
 pub fn Forest.filter_by_precedence(self, levels: [Level]) -> Forest? fails BadLevels {
+  claim if succeeds and result is some(kept) { kept.is_part_of(self) }
+
   operators = precedence.operators_of(@tables, levels)
   @filter_in_context(
     Neighbors.new(),
@@ -74,21 +93,46 @@ fn Forest.last_place(self, node: Node, rule: u32) -> Place {
 
 // Drops whatever is part of no whole tree, such as a cycle that has lost its way out.
 fn Layout.without_dead_ends(self) -> Layout? {
+  proved require @is_well_formed(), @nodes[0].kind is :nonterminal
+  claim (result is not none) == @is_alive(0)
+  claim if result is some(kept) {
+    kept.is_forest()
+      and every derivation: Derivation { kept.has(0, derivation) == @has(0, derivation) }
+  }
+
   finishing = @finishing_alternatives()
   if finishing[NodeId(0)] is none { return none }
 
   var builder = Builder.new(NodeId(0))
   while builder.next_key() is some(id) {
-    for Alternative { rule, prefix, last } in @alternatives(id) {
+    invariant builder.root() == NodeId(0), builder.ways.size == 0
+    invariant every row in builder.rows {
+      is_copied_row(self, row, key => key) and is_pruned_row(self, row)
+    }
+
+    spec before = builder
+    for done, Alternative { rule, prefix, last } in @alternatives(id) {
+      invariant builder.is_at_same_node(before)
+      invariant is_selection(originals(builder.ways, key => key), @row(Int(id))[..done])
+      invariant are_live_ones(self, originals(builder.ways, key => key), @row(Int(id))[..done])
+
+      proof is_new_alternative(self, Int(id), done)
       if @has_tree(prefix, finishing) and @has_tree(last, finishing) {
         builder.add(rule, prefix, last)
       }
     }
 
-    builder.end_node(@nodes[id])
+    node = @nodes[id]
+    spec row = Row { key: id, node, ways: builder.ways }
+    prove is_copied_row(self, row, key => key) and is_pruned_row(self, row)
+    builder.end_node(node)
   }
 
-  builder.finish()
+  spec rows = builder.rows
+  kept = builder.finish()
+  proof rows_make_a_copy(self, rows, kept, key => key)
+  proof pruning_loses_nothing(self, rows, kept)
+  kept
 }
 
 fn Layout.has_tree(self, child: NodeId?, finishing: SideTable<NodeId, Size?>) -> Bool {

@@ -5,13 +5,13 @@
 // is what keeps the forest's size cubic. A tree is a choice of one alternative at each node that
 // it reaches.
 
-part filters, layout, listing, meaning, proofs/forest
+part filters, layout, listing, meaning, proofs/filters, proofs/forest
 
 import big { Nat }
 import graph { Graph }
 import ./horn
 import ./language { Derivation }
-import ./numbering { number_of }
+import ./numbering { has_no_repeats, number_of }
 import ./precedence { BadLevels, Level, Neighbors }
 import ./tables { Tables }
 import ./tree { Tree }
@@ -34,8 +34,10 @@ pub data Phrase { rule: Size, head: Str, label: Str, start: Size, end: Size }
 
 // Every node is part of some whole tree, so a forest has at least one.
 pub type Forest { internal readonly tables: Frozen<Tables>, internal readonly layout: Layout }
+  claim @layout.is_forest()
 
 internal fn Forest.new(take tables: Frozen<Tables>, take layout: Layout) -> Forest {
+  proved require layout.is_forest()
   claim identical(result.tables, tables), identical(result.layout, layout)
 
   Forest { tables, layout }

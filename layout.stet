@@ -10,7 +10,7 @@ internal type Layout {
   offsets: List<Size>,
   packed: List<Alternative>,
 }
-  claim @nodes.size > 0, are_offsets(@offsets, @nodes.size, @packed.size)
+  claim 0 < @nodes.size < 1 << 32, are_offsets(@offsets, @nodes.size, @packed.size)
 
 fn Layout.alternatives(self, id: NodeId) -> [Alternative] {
   claim Int(id) < @nodes.size and result == @row(Int(id))
@@ -21,22 +21,39 @@ fn Layout.alternatives(self, id: NodeId) -> [Alternative] {
 // Chooses an alternative for each node, so that following the choices never goes round a cycle. A
 // node gets none if it's a token or has no finite tree.
 fn Layout.finishing_alternatives(self) -> SideTable<NodeId, Size?> {
+  proved require @is_well_formed()
+  claim result.items.size == @nodes.size
+  claim every id in 0..@nodes.size { (result.items[id] is not none) == @is_alive(id) }
+
   var clauses = List<horn.Clause>()
   for id: NodeId, _ in @nodes {
-    for Alternative { prefix, last, .. } in @alternatives(id) {
+    invariant are_clauses_of(self, Int(id), clauses)
+
+    spec before = clauses
+    for done, alternative in @alternatives(id) {
+      invariant every clause: horn.Clause {
+        clauses.has(clause)
+          == (before.has(clause)
+            or any at in 0..done { clause == clause_for(self, Int(id), @row(Int(id))[at]) })
+      }
+
       clauses.push(horn.Clause {
         conclusion: u32(id),
-        first: @premise(prefix),
-        second: @premise(last),
+        first: @premise(alternative.prefix),
+        second: @premise(alternative.last),
       })
     }
   }
 
-  SideTable { items: horn.solve(@nodes.size, clauses).map(reason => reason?.clause) }
+  reasons = horn.solve(@nodes.size, clauses)
+  proof finds_what_is_alive(self, clauses, reasons)
+  SideTable { items: reasons.map(reason => reason?.clause) }
 }
 
 // Returns a child's number, unless it's a token or absent, and so needs no tree of its own.
 fn Layout.premise(self, child: NodeId?) -> u32? {
+  claim result == premise_for(self, child)
+
   id = try child
   if @nodes[id].kind is :token { none } else { u32(id) }
 }

@@ -11,6 +11,13 @@ internal spec fn Layout.row(self, id: Int) -> [Alternative] {
 // Whether one of the forest's trees is this derivation.
 internal spec fn Forest.has(self, derivation: Derivation) -> Bool { @layout.has(0, derivation) }
 
+// Whether the other forest has each of this one's derivations.
+internal spec fn Forest.is_part_of(self, other: Forest) -> Bool {
+  identical(@tables, other.tables) and every derivation: Derivation {
+    if @has(derivation) { other.has(derivation) }
+  }
+}
+
 internal spec fn Layout.has(self, id: Int, derivation: Derivation) -> Bool {
   decreases (derivation.weight(), 1)
 
@@ -45,6 +52,10 @@ internal spec fn Layout.gives(self, alternative: Alternative, derivation: Deriva
 }
 
 internal spec fn Layout.is_token(self, id: Int) -> Bool { @nodes.get(id)?.kind == :token }
+
+internal spec fn Layout.is_forest(self) -> Bool {
+  @is_well_formed() and @is_connected() and @has_no_dead_ends() and @nodes[0].kind is :nonterminal
+}
 
 // Whether the nodes fit together, so that any tree is a derivation and its nodes have their spans.
 internal spec fn Layout.is_well_formed(self) -> Bool {
