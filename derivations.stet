@@ -48,7 +48,7 @@ internal fn forest_of(source: Chart) -> Forest {
 }
 
 fn Reader.expand(self, span: Span, edit builder: Builder<Span>) -> Node {
-  proved require builder.key() is not none, builder.ways.size == 0
+  proved require builder.ways.size == 0
   claim builder.is_at_same_node(old builder), is_node_for(@source, span, result)
   claim has_no_repeats(builder.ways)
   claim every way: Way<Span> { builder.ways.has(way) == is_way_of(@source, span, way) }
@@ -88,7 +88,7 @@ fn Reader.expand(self, span: Span, edit builder: Builder<Span>) -> Node {
 // Adds an alternative for each position where the symbol before the item's dot can begin. The item
 // is in column `end`, so there's at least one.
 fn Reader.add_splits(self, item: Item, end: u32, edit builder: Builder<Span>) {
-  proved require builder.key() is not none, has_no_repeats(builder.ways)
+  proved require has_no_repeats(builder.ways)
   proved require every way in builder.ways { not is_split(@source, item, end, way) }
   claim builder.is_at_same_node(old builder), has_no_repeats(builder.ways)
   claim every way: Way<Span> {
@@ -122,7 +122,7 @@ fn Reader.add_middle_splits(
   end: u32,
   edit builder: Builder<Span>,
 ) {
-  proved require builder.key() is not none, has_no_repeats(builder.ways)
+  proved require has_no_repeats(builder.ways)
   proved require every way in builder.ways {
     not is_middle_split(@source, before, number, end, way)
   }
@@ -160,7 +160,6 @@ fn Reader.add_middle_splits(
 
 // Adds the alternative in which `before` is an item that waits for `last`.
 fn Reader.add_split(self, before: Item, last: Span, edit builder: Builder<Span>) {
-  proved require builder.key() is not none
   claim builder.is_at_same_node(old builder)
   claim builder.ways == old builder.ways + [way_after(@source, before, last)]
 

@@ -99,7 +99,7 @@ internal fn Builder.next_key(self) -> K? {
 }
 
 internal fn Builder.add(edit self, rule: u32, prefix: K?, last: K?) {
-  proved require @key() is not none
+  require @nodes.size < @keys.size
   claim @is_at_same_node(old self), @ways == old @ways + [Way { rule, prefix, last }]
 
   alternative = Alternative {
@@ -121,7 +121,7 @@ fn id_of<K: Key + Copy + Owned>(edit keys: Set<K>, key: K?) -> NodeId? {
 }
 
 internal fn Builder.end_node(edit self, node: Node) {
-  proved require @key() is not none
+  require @nodes.size < @keys.size
   claim @root() == (old self).root(), @ways.size == 0
   claim (old self).key() is some(key) and @rows == old @rows + [Row { key, node, ways: old @ways }]
 
@@ -132,7 +132,7 @@ internal fn Builder.end_node(edit self, node: Node) {
 }
 
 internal fn Builder.finish(take self) -> Layout {
-  proved require @key() is none
+  require @nodes.size == @keys.size
   claim result.is_drawn_from(@rows), result.is_connected(), @rows[0].key == @root()
 
   spec keys = @keys.keys()
