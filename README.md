@@ -88,6 +88,7 @@ These are proved, for calls that return. The first two are about generic code, a
 - A refused token leaves the parser exactly as it was.
 - `expected()` lists a terminal exactly when some sentence continues with it, and a token is accepted exactly when it matches one of those. `is_complete()` is true exactly when the tokens are a sentence.
 - The forest has every derivation of the tokens exactly once, and nothing else.
+- Every node of a forest is part of some whole tree, and `is_ambiguous()` is true exactly when there are two.
 - A filter never adds a derivation or repeats one. That it keeps those that pass is only tested.
 - In an expression of any length whose operators are all infix and ranked, the precedence rule keeps a grouping exactly when each operand holds only tighter operators, or equal ones that associate to its side. It never keeps two, and it keeps one unless a level is `:neither`. An operator with no rank is never rejected. Prefix and postfix operators, working out each rule's rank and operands, and applying the rule to a forest are only tested.
 

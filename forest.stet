@@ -5,7 +5,7 @@
 // is what keeps the forest's size cubic. A tree is a choice of one alternative at each node that
 // it reaches.
 
-part filters, layout, listing, meaning, proofs/filters, proofs/forest
+part filters, layout, listing, meaning, proofs/ambiguity, proofs/filters, proofs/forest
 
 import big { Nat }
 import graph { Graph }
@@ -32,7 +32,8 @@ pub data Alternative { rule: u32, prefix: NodeId?, last: NodeId? }
 // A use of a rule, over the tokens from `start` up to, but not including, `end`.
 pub data Phrase { rule: Size, head: Str, label: Str, start: Size, end: Size }
 
-// Every node is part of some whole tree, so a forest has at least one.
+// Every node is part of some whole tree, so a forest has at least one. That follows from its claim,
+// as `every_node_is_in_a_tree` shows.
 pub type Forest { internal readonly tables: Frozen<Tables>, internal readonly layout: Layout }
   claim @layout.is_forest()
 
@@ -44,14 +45,22 @@ internal fn Forest.new(take tables: Frozen<Tables>, take layout: Layout) -> Fore
 }
 
 // Returns the node for the start symbol and all the tokens.
-pub fn Forest.root(self) -> NodeId { NodeId(0) }
+pub fn Forest.root(self) -> NodeId {
+  claim Int(result) == 0
+
+  NodeId(0)
+}
 
 pub fn Forest.node_count(self) -> Size { @layout.nodes.size }
 pub fn Forest.alternative_count(self) -> Size { @layout.packed.size }
 pub fn Forest.node(self, id: NodeId) -> Node { @layout.nodes[id] }
 
 // A token has no alternatives, and any other node has at least one. Those of one rule are together.
-pub fn Forest.alternatives(self, id: NodeId) -> [Alternative] { @layout.alternatives(id) }
+pub fn Forest.alternatives(self, id: NodeId) -> [Alternative] {
+  claim result == @layout.row(Int(id))
+
+  @layout.alternatives(id)
+}
 
 // Describes one of the alternatives of a nonterminal's node.
 pub fn Forest.phrase(self, id: NodeId, alternative: Alternative) -> Phrase {
@@ -67,6 +76,9 @@ internal fn phrase_of(tables: Tables, rule: u32, start: u32, end: u32) -> Phrase
 
 // Says whether there's more than one tree, without counting them.
 pub fn Forest.is_ambiguous(self) -> Bool {
+  claim result == @layout.has_two(0)
+
+  proof any_choice_is_ambiguous(@layout)
   @layout.packed.size > @layout.nodes.count(node => node.kind is not :token)
 }
 

@@ -119,3 +119,30 @@ internal spec fn Layout.has_no_dead_ends(self) -> Bool {
 internal spec fn Layout.is_alive(self, id: Int) -> Bool {
   any derivation: Derivation { @has(id, derivation) }
 }
+
+spec fn Layout.has_two(self, id: Int) -> Bool {
+  any a: Derivation {
+    any b: Derivation { @has(id, a) and @has(id, b) and a != b }
+  }
+}
+
+// Whether one of the root's trees has this node in it.
+spec fn Layout.is_in_a_tree(self, target: Int) -> Bool {
+  any derivation: Derivation { @has(0, derivation) and @goes_through(0, derivation, target) }
+}
+
+// Whether a node's tree for this derivation has the target in it.
+spec fn Layout.goes_through(self, id: Int, derivation: Derivation, target: Int) -> Bool {
+  decreases derivation.weight()
+
+  id == target or any alternative in @row(id) {
+    @gives(alternative, derivation)
+      and (alternative.has_child(target)
+        or (derivation is :token(before) | :phrase(before, _)
+          and alternative.prefix is some(prefix)
+          and @goes_through(Int(prefix), before, target))
+        or (derivation is :phrase(_, inner)
+          and alternative.last is some(last)
+          and @goes_through(Int(last), inner, target)))
+  }
+}
