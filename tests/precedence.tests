@@ -76,6 +76,18 @@ test "levels don't overrule a grammar that has already chosen" {
   expect groupings(grammar, "n*n+n", [level(:right, "*"), level(:right, "+")]) == ["[[n*n]+n]"]
 }
 
+test "ranking a rule of one symbol does nothing" {
+  grammar = "+: E -> E+E; r: E -> R; *: R -> E*E; E -> n"
+  for levels in [[level(:left, "r"), level(:left, "+")], [level(:left, "+"), level(:left, "r")]] {
+    expect groupings(grammar, "n+n*n", levels) == ["[[n+n]*n]", "[n+[n*n]]"]
+  }
+}
+
+test "a nullable symbol at a rule's end hides the recursion behind it" {
+  levels = [level(:left, "+"), level(:left, "*")]
+  expect groupings("+: E -> E+EN; *: E -> E*E; E -> n; N ->", "n+n*n", levels).size == 2
+}
+
 test "levels can be applied to a forest with cycles" {
   grammar = "<: E -> E<E; E -> E; E -> n"
   expect groupings(grammar, "n<n", [level(:neither, "<")]) == ["infinitely many"]

@@ -79,10 +79,14 @@ test "random grammars predict what their sentences go on with" (seed: u32) {
 // Feeds a sentence, with stray tokens among its own, and checks the parser at each one.
 fn check_long_input(grammar: Str, sentence: Str) {
   rules = rules_of(grammar)
+  mentions = rules
+    .flat_map(rule => rule.body)
+    .filter_map(symbol => if symbol is :terminal(letter) { letter } else { none })
+  as_mentioned = Set<Char>.of(mentions).into_list()
   var parser = Parser.new(grammar_of(grammar), fits), fed = ""
   for token in sentence.chars {
-    wanted = "abcd".char_list().filter(next => Spans.new(rules, "{fed}{next}").begins_sentence())
-    expect parser.expected().sorted() == wanted
+    wanted = as_mentioned.filter(next => Spans.new(rules, "{fed}{next}").begins_sentence())
+    expect parser.expected() == wanted
 
     for stray in "abcd".char_list().filter(letter => not wanted.has(letter)) {
       expect parser.feed(stray) fails Refused { position: fed.size }

@@ -114,6 +114,7 @@ fn Comparison.check(edit self, id: NodeId, wanted: List<Goal>) -> Nat? {
   alternatives = copy @forest.alternatives(id)
   expect alternatives.map(each => (Int(each.rule), @split_of(each))).sorted()
     == wanted.flat_map(goal => @ways_to_meet(goal))
+  expect alternatives.chunks_by(each => each.rule).size == wanted.size
 
   var total: Nat? = Nat.zero()
   for alternative in alternatives {
