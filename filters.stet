@@ -107,35 +107,54 @@ fn Layout.without_dead_ends(self) -> Layout? {
   while builder.next_key() is some(id) {
     invariant builder.root() == NodeId(0), builder.ways.size == 0
     invariant every row in builder.rows {
-      is_copied_row(self, row, key => key) and is_pruned_row(self, row)
+      is_copied_row(self, row, same_node) and is_pruned_row(self, row)
     }
 
-    spec before = builder
-    for done, Alternative { rule, prefix, last } in @alternatives(id) {
-      invariant builder.is_at_same_node(before)
-      invariant is_selection(originals(builder.ways, key => key), @row(Int(id))[..done])
-      invariant are_live_ones(self, originals(builder.ways, key => key), @row(Int(id))[..done])
-
-      proof is_new_alternative(self, Int(id), done)
-      if @has_tree(prefix, finishing) and @has_tree(last, finishing) {
-        builder.add(rule, prefix, last)
-      }
-    }
-
+    @add_live_alternatives(id, finishing, edit builder)
     node = @nodes[id]
     spec row = Row { key: id, node, ways: builder.ways }
-    prove is_copied_row(self, row, key => key) and is_pruned_row(self, row)
+    prove is_copied_row(self, row, same_node) and is_pruned_row(self, row)
     builder.end_node(node)
   }
 
   spec rows = builder.rows
   kept = builder.finish()
-  proof rows_make_a_copy(self, rows, kept, key => key)
+  proof rows_make_a_copy(self, rows, kept, same_node)
   proof pruning_loses_nothing(self, rows, kept)
   kept
 }
 
+fn Layout.add_live_alternatives(
+  self,
+  id: NodeId,
+  finishing: SideTable<NodeId, Size?>,
+  edit builder: Builder<NodeId>,
+) {
+  proved require @is_well_formed(),
+    marks_what_is_alive(self, finishing.items),
+    builder.ways.size == 0
+  claim builder.is_at_same_node(old builder)
+  claim are_live_ones(self, originals(builder.ways, same_node), @row(Int(id)))
+
+  for done, alternative in @alternatives(id) {
+    spec chosen = originals(builder.ways, same_node)
+
+    invariant builder.is_at_same_node(old builder),
+      are_live_ones(self, chosen, @row(Int(id))[..done])
+
+    proof chooses_one_more(self, Int(id), done, chosen)
+    Alternative { rule, prefix, last } = alternative
+    if @has_tree(prefix, finishing) and @has_tree(last, finishing) {
+      spec longer = chosen + [alternative]
+      builder.add(rule, prefix, last)
+      prove originals(builder.ways, same_node) == longer
+    }
+  }
+}
+
 fn Layout.has_tree(self, child: NodeId?, finishing: SideTable<NodeId, Size?>) -> Bool {
+  claim if marks_what_is_alive(self, finishing.items) { result == is_live_child(self, child) }
+
   number = @premise(child) else return true
   finishing[NodeId(number)] is not none
 }

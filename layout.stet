@@ -22,8 +22,7 @@ fn Layout.alternatives(self, id: NodeId) -> [Alternative] {
 // node gets none if it's a token or has no finite tree.
 fn Layout.finishing_alternatives(self) -> SideTable<NodeId, Size?> {
   proved require @is_well_formed()
-  claim result.items.size == @nodes.size
-  claim every id in 0..@nodes.size { (result.items[id] is not none) == @is_alive(id) }
+  claim marks_what_is_alive(self, result.items)
 
   var clauses = List<horn.Clause>()
   for id: NodeId, _ in @nodes {

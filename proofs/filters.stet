@@ -227,15 +227,33 @@ proof fn source_has_it_too(
   }
 }
 
+// When pruning, a node's key is its id in the source.
+spec fn same_node(key: NodeId) -> NodeId { key }
+
 // Whether just those alternatives were chosen whose children have trees.
 spec fn are_live_ones(source: Layout, chosen: [Alternative], all: [Alternative]) -> Bool {
-  (every alternative in chosen { is_live(source, alternative) }) and every alternative in all {
-    if is_live(source, alternative) { chosen.has(alternative) }
-  }
+  is_selection(chosen, all)
+    and every alternative in all { chosen.has(alternative) == is_live(source, alternative) }
+}
+
+proof fn chooses_one_more(source: Layout, id: Int, done: Int, chosen: [Alternative]) {
+  spec row = source.row(id)
+
+  require source.is_well_formed(), 0 <= id < source.nodes.size, 0 <= done < row.size
+  require are_live_ones(source, chosen, row[..done])
+
+  claim are_live_ones(
+    source,
+    if is_live(source, row[done]) { chosen + [row[done]] } else { chosen },
+    row[..done + 1],
+  )
+
+  is_new_alternative(source, id, done)
+  prove row[..done + 1] == row[..done] + [row[done]]
 }
 
 spec fn is_pruned_row(source: Layout, row: Row<NodeId>) -> Bool {
-  are_live_ones(source, originals(row.ways, key => key), source.row(Int(row.key)))
+  are_live_ones(source, originals(row.ways, same_node), source.row(Int(row.key)))
 }
 
 spec fn is_pruned(source: Layout, kept: Layout, origins: [NodeId]) -> Bool {
@@ -252,7 +270,7 @@ proof fn pruning_loses_nothing(source: Layout, rows: [Row<NodeId>], kept: Layout
     Int(origins[0]) == 0,
     source.is_alive(0)
   require every id in 0..rows.size {
-    original_row(kept, origins, id) == originals(rows[id].ways, key => key)
+    original_row(kept, origins, id) == originals(rows[id].ways, same_node)
   }
 
   require every row in rows { is_pruned_row(source, row) }

@@ -210,6 +210,11 @@ spec fn are_clauses_of(layout: Layout, done: Int, clauses: [horn.Clause]) -> Boo
   }
 }
 
+spec fn marks_what_is_alive(layout: Layout, marks: [Size?]) -> Bool {
+  marks.size == layout.nodes.size
+    and every id, mark in marks { (mark is not none) == layout.is_alive(id) }
+}
+
 proof fn finds_what_is_alive(layout: Layout, clauses: [horn.Clause], reasons: [horn.Reason?]) {
   require layout.is_well_formed(), are_clauses_of(layout, layout.nodes.size, clauses)
   require horn.is_closed(clauses, reasons),
