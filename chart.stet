@@ -104,10 +104,6 @@ internal fn Chart.finished(self, nonterminal: u32, end: Size) -> [Entry] {
       == (entry.symbol == nonterminal and belongs(@tables, @input, end, :finished, entry))
   }
 
-  prove if end < @columns.size {
-    are_entries(@tables, @input, end, :finished, @columns[end].finished)
-  }
-
   filed_under(@columns[end].finished, nonterminal)
 }
 

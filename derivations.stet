@@ -34,10 +34,11 @@ internal fn forest_of(source: Chart) -> Forest {
   var builder = Builder.new(root)
   while builder.next_key() is some(span) {
     invariant builder.root() == root, builder.ways.size == 0
+
+    // Each node so far has just the alternatives that the chart gives for its span.
     invariant every row in builder.rows { is_row(source, row) }
 
     node = reader.expand(span, edit builder)
-    prove is_row(source, Row { key: span, node, ways: builder.ways })
     builder.end_node(node)
   }
 
@@ -59,8 +60,6 @@ fn Reader.expand(self, span: Span, edit builder: Builder<Span>) -> Node {
     :nonterminal(number) => {
       entries = @finished_from(number, start, end)
       for done, Entry { item, .. } in entries {
-        invariant builder.is_at_same_node(old builder), has_no_repeats(builder.ways)
-        invariant every entry in entries[..done] { entry.item.origin == start }
         invariant every way: Way<Span> {
           builder.ways.has(way)
             == any at in 0..done { is_split(@source, entries[at].item, end, way) }

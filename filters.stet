@@ -32,6 +32,8 @@ pub fn Forest.filter_in_context<Context: Key + Copy + Owned, E>(
   var builder = Builder.new((@root(), top))
   while builder.next_key() is some((id, context)) {
     invariant builder.root().0 == @root(), builder.ways.size == 0
+
+    // Each node so far has some of its original's alternatives, and none of them twice.
     invariant every row in builder.rows { is_copied_row(@layout, row, key => key.0) }
 
     spec before = builder
@@ -139,8 +141,8 @@ fn Layout.add_live_alternatives(
   for done, alternative in @alternatives(id) {
     spec chosen = originals(builder.ways, same_node)
 
-    invariant builder.is_at_same_node(old builder),
-      are_live_ones(self, chosen, @row(Int(id))[..done])
+    // Of the alternatives so far, just those whose children have trees have been added.
+    invariant are_live_ones(self, chosen, @row(Int(id))[..done])
 
     proof chooses_one_more(self, Int(id), done, chosen)
     Alternative { rule, prefix, last } = alternative

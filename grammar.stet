@@ -60,8 +60,6 @@ fn number_rule<Terminal: Key + Copy + Owned>(
   head = number_of(edit names, rule.head)
   var body = List<tables.Symbol>()
   for done, symbol in rule.body {
-    invariant (old names).keys().is_prefix_of(names.keys())
-    invariant (old terminals).keys().is_prefix_of(terminals.keys())
     invariant names.keys().get(head) == rule.head, body.size == done
     invariant every at in 0..done {
       is_symbol_for(names.keys(), terminals.keys(), body[at], rule.body[at])

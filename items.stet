@@ -81,9 +81,6 @@ internal proof fn top_is_item(tables: Tables, input: [[u32]], below: Stack, top:
   claim tables.slots[slot].rule == top.rule(), tables.slots[slot].dot == top.dot()
 
   slot_describes(tables.rules, tables.slots, top)
-  prove Stack.on(below, top)
-    .shows(tables.rules, input, slot, below.end(), below.end() + top.length())
-  unfold is_item(tables.rules, input, slot, below.end(), below.end() + top.length())
 }
 
 // An item is no longer than its place in the rule allows, and a finished one has a derivation.
@@ -98,16 +95,6 @@ internal proof fn item_facts(tables: Tables, input: [[u32]], slot: Int, origin: 
     and (tables.slots[slot].next is not none
       or spans(tables.rules, input, tables.rules[tables.slots[slot].rule].head, origin, end))
   claim goal
-
-  unfold is_item(tables.rules, input, slot, origin, end)
-  prove every stack: Stack {
-    if stack.shows(tables.rules, input, slot, origin, end) { goal }
-  } by {
-    if stack is :on(below, top) {
-      top_is_item(tables, input, below, top)
-      unfold spans(tables.rules, input, top.head(tables.rules), origin, end)
-    }
-  }
 }
 
 // Each usable rule of the start symbol begins in the first column.
@@ -115,8 +102,6 @@ internal proof fn start_is_item(tables: Tables, input: [[u32]], first: Int) {
   require begins_rule_of(tables.rules, tables.slots, start_symbol, first)
   claim is_item(tables.rules, input, first, 0, 0)
 
-  slot_neighbors(tables.rules, tables.slots, first)
-  unfold is_usable(tables.rules, tables.slots[first].rule)
   top_is_item(tables, input, :bottom, :begin(tables.slots[first].rule))
 }
 
@@ -137,13 +122,9 @@ internal proof fn predicted_is_item(
   spec goal = is_item(tables.rules, input, first, end, end)
   claim goal
 
-  slot_neighbors(tables.rules, tables.slots, first)
-  unfold is_usable(tables.rules, tables.slots[first].rule)
-  unfold is_item(tables.rules, input, slot, origin, end)
   prove every stack: Stack {
     if stack.shows(tables.rules, input, slot, origin, end) { goal }
   } by {
-    if stack is :on(below, top) { top_is_item(tables, input, below, top) }
     top_is_item(tables, input, stack, :begin(tables.slots[first].rule))
   }
 }
@@ -164,14 +145,10 @@ internal proof fn scanned_is_item(
   spec goal = is_item(tables.rules, input, slot + 1, origin, end + 1)
   claim goal
 
-  unfold is_item(tables.rules, input, slot, origin, end)
   prove every stack: Stack {
     if stack.shows(tables.rules, input, slot, origin, end) { goal }
   } by {
-    if stack is :on(below, top) {
-      top_is_item(tables, input, below, top)
-      top_is_item(tables, input, below, :token(top))
-    }
+    if stack is :on(below, top) { top_is_item(tables, input, below, :token(top)) }
   }
 }
 
@@ -192,13 +169,10 @@ internal proof fn completed_is_item(
   spec goal = is_item(tables.rules, input, slot + 1, origin, end)
   claim goal
 
-  unfold is_item(tables.rules, input, slot, origin, middle)
-  unfold spans(tables.rules, input, nonterminal, middle, end)
   prove every stack: Stack {
     if stack.shows(tables.rules, input, slot, origin, middle) { goal }
   } by {
     if stack is :on(below, top) {
-      top_is_item(tables, input, below, top)
       prove every inner: Derivation {
         if inner.derives(tables.rules, nonterminal)
             and inner.reads(tables.rules, input, middle)
@@ -236,8 +210,6 @@ internal proof fn item_has_derivation(
 ) {
   require is_item(rules, input, slot, origin, end)
   claim any derivation: Derivation { covers(rules, input, derivation, slot, origin, end) }
-
-  unfold is_item(rules, input, slot, origin, end)
 }
 
 // Where one derivation of a nonterminal is in the chart, so is any other from the same origin.
@@ -258,14 +230,10 @@ internal proof fn sibling_is_item(
     is_item(tables.rules, input, slot_of(tables.rules, sibling), origin, origin + sibling.length())
   claim goal
 
-  unfold is_item(tables.rules, input, slot, origin, end)
   prove every stack: Stack {
     if stack.shows(tables.rules, input, slot, origin, end) { goal }
   } by {
-    if stack is :on(below, top) {
-      top_is_item(tables, input, below, top)
-      top_is_item(tables, input, below, sibling)
-    }
+    if stack is :on(below, top) { top_is_item(tables, input, below, sibling) }
   }
 }
 
@@ -289,11 +257,9 @@ internal proof fn inner_is_item(
   claim goal
 
   whole_is_usable(tables.rules, inner)
-  unfold is_item(tables.rules, input, slot, origin, middle)
   prove every stack: Stack {
     if stack.shows(tables.rules, input, slot, origin, middle) { goal }
   } by {
-    if stack is :on(below, top) { top_is_item(tables, input, below, top) }
     top_is_item(tables, input, stack, inner)
   }
 }
@@ -303,7 +269,6 @@ internal proof fn nullable_spans(rules: [Rule], input: [[u32]], nonterminal: u32
   require can_derive(rules, nonterminal, with_terminals: false)
   claim spans(rules, input, nonterminal, position, position)
 
-  unfold spans(rules, input, nonterminal, position, position)
   prove every whole: Derivation {
     if whole.length() == 0 { whole.reads(rules, input, position) }
   } by {
@@ -322,7 +287,6 @@ internal proof fn whole_is_usable(rules: [Rule], whole: Derivation) {
   claim is_usable(rules, whole.rule())
 
   covered_symbols_derive(rules, whole)
-  unfold is_usable(rules, whole.rule())
 }
 
 proof fn covered_symbols_derive(rules: [Rule], derivation: Derivation) {
@@ -332,10 +296,7 @@ proof fn covered_symbols_derive(rules: [Rule], derivation: Derivation) {
   }
 
   if derivation is :token(before) { covered_symbols_derive(rules, before) }
-  if derivation is :phrase(before, inner) {
-    covered_symbols_derive(rules, before)
-    prove inner.derives(rules, inner.head(rules))
-  }
+  if derivation is :phrase(before, inner) { covered_symbols_derive(rules, before) }
 }
 
 // A column doesn't depend on the tokens that come after it.
@@ -447,7 +408,6 @@ proof fn item_leads_to_sentence(rules: [Rule], input: [[u32]], slot: Int, origin
   require is_item(rules, input, slot, origin, input.size)
   claim begins_sentence(rules, input)
 
-  unfold is_item(rules, input, slot, origin, input.size)
   prove every stack: Stack {
     if stack.shows(rules, input, slot, origin, input.size) { begins_sentence(rules, input) }
   } by {
@@ -461,13 +421,11 @@ proof fn stack_finishes(rules: [Rule], input: [[u32]], below: Stack, top: Deriva
   decreases below.weight()
   claim begins_sentence(rules, input)
 
-  unfold is_usable(rules, top.rule())
   finishes(rules, input, below.end(), top, true)
   prove every whole: Derivation {
     if finishes_as(rules, input, below.end(), top, true, whole) { begins_sentence(rules, input) }
   } by {
     if below is :on(lower, parent) { stack_finishes(rules, input, lower, :phrase(parent, whole)) }
-    if below is :bottom { prove whole.continues(rules, input) }
   }
 }
 
@@ -493,7 +451,6 @@ proof fn next_terminal_is_awaited(
     top_is_item(tables, input + [[terminal]], below, before)
     slot = slot_of(tables.rules, before)
     items_stay(tables.rules, input, [terminal], slot, below.end(), input.size)
-    prove awaits(tables, input, terminal, slot, below.end())
   }
 
   if top is :phrase(before, inner) {
@@ -517,12 +474,6 @@ pub proof fn expected_terminals_are_enough(rules: [Rule], all: [[u32]], tried: [
   claim every whole: Derivation { whole.parses(rules, tried) == whole.parses(rules, all) }
   claim every next: u32 {
     begins_sentence(rules, tried + [[next]]) == begins_sentence(rules, all + [[next]])
-  }
-
-  prove every whole: Derivation {
-    whole.continues(rules, tried) == whole.continues(rules, all)
-  } by {
-    continues_both(rules, all, tried, whole)
   }
 
   prove every next: u32 {
@@ -555,12 +506,9 @@ proof fn continues_both(rules: [Rule], all: [[u32]], tried: [[u32]], whole: Deri
   if all.size > 0 and whole.is_valid(rules) {
     last = all.size - 1
     terminal = terminal_at(rules, whole, last)
-    prove every at in 0..last { tried[..last][..at] == tried[..at] }
     continues_both(rules, all[..last], tried[..last], whole)
-    prove all == all[..last] + [all[last]] and tried == tried[..last] + [tried[last]]
     reads_one_more(rules, all[..last], all[last], 0, whole)
     reads_one_more(rules, tried[..last], tried[last], 0, whole)
     reads_one_more(rules, tried[..last], [terminal], 0, whole)
-    prove if whole.continues(rules, all) { whole.continues(rules, tried[..last] + [[terminal]]) }
   }
 }

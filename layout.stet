@@ -26,8 +26,6 @@ fn Layout.finishing_alternatives(self) -> SideTable<NodeId, Size?> {
 
   var clauses = List<horn.Clause>()
   for id: NodeId, _ in @nodes {
-    invariant are_clauses_of(self, Int(id), clauses)
-
     spec before = clauses
     for done, alternative in @alternatives(id) {
       invariant every clause: horn.Clause {

@@ -85,19 +85,9 @@ fn slots_of(rules: [Rule]) -> List<Slot> {
   var slots = List<Slot>()
   for number, rule in rules {
     invariant slots.size == first_slot(rules, number)
-    invariant every at, slot in slots { is_slot(rules, at, slot) }
-    invariant every earlier in 0..number {
-      every dot in 0..=rules[earlier].body.size { has_slot(rules, slots, earlier, dot) }
-    }
 
     for dot in 0..rule.body.size + 1 {
-      invariant slots.size == first_slot(rules, number) + dot
       invariant every at, slot in slots { is_slot(rules, at, slot) }
-      invariant every earlier in 0..number {
-        every before in 0..=rules[earlier].body.size { has_slot(rules, slots, earlier, before) }
-      }
-
-      invariant every before in 0..dot { has_slot(rules, slots, number, before) }
 
       slots.push(Slot { rule: u32(number), dot: u32(dot), next: rule.body.get(dot) })
     }
@@ -133,8 +123,6 @@ fn clauses_of(count: Size, rules: [Rule], slots: [Slot], with_terminals: Bool) -
 
   var clauses = List<Clause>()
   for number, slot in slots {
-    invariant are_clauses_for(count, rules, slots, with_terminals, number, clauses)
-
     rest = u32(count + number)
     if slot.dot == 0 {
       clauses.push(Clause { conclusion: rules[slot.rule].head, first: rest })

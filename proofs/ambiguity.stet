@@ -9,7 +9,6 @@ pub proof fn every_node_is_in_a_tree(whole: Forest, id: Int) {
   spec layout = whole.layout
   claim layout.is_in_a_tree(id)
 
-  live_child_has_one(layout, NodeId(id))
   prove every derivation: Derivation {
     if child_has(layout, NodeId(id), derivation) { layout.is_in_a_tree(id) }
   } by {
@@ -66,17 +65,13 @@ proof fn has_setting(layout: Layout, id: Int) {
   spec goal = any setting: Setting { setting.is_around(layout, id) }
   claim goal
 
-  prove layout.has_parent(id)
-  unfold layout.has_parent(id)
   prove every parent in 0..id {
     every alternative in layout.row(parent) {
       if alternative.has_child(id) { goal }
     }
   } by {
-    alternative_fits(layout, parent, alternative)
     is_last = alternative.last is some(last) and Int(last) == id
     other = if is_last { alternative.prefix } else { alternative.last }
-    live_child_has_one(layout, other)
     prove every sibling: Derivation {
       if child_has(layout, other, sibling) { goal }
     } by {
@@ -93,13 +88,6 @@ proof fn fills_its_setting(layout: Layout, setting: Setting, id: Int, child: Der
   spec filled = setting.with_child(layout, id, child)
   claim layout.gives(setting.alternative, filled), layout.has(setting.parent, filled)
   claim layout.fits(layout.nodes[setting.parent], setting.alternative)
-
-  alternative_fits(layout, setting.parent, setting.alternative)
-  if setting.is_last(id) {
-    gives_joined(layout, setting.parent, setting.alternative, setting.sibling, child)
-  } else {
-    gives_joined(layout, setting.parent, setting.alternative, child, setting.sibling)
-  }
 }
 
 // A node has two trees exactly when the forest has more alternatives than it needs.
@@ -109,7 +97,6 @@ proof fn any_choice_is_ambiguous(layout: Layout) {
     == layout.has_two(0)
 
   alternatives_add_up(layout, layout.nodes.size)
-  prove layout.nodes[..layout.nodes.size] == layout.nodes
   prove every id in 0..layout.nodes.size {
     if layout.row(id).size > 1 { layout.has_two(0) }
   } by {
@@ -142,12 +129,6 @@ proof fn alternatives_add_up(layout: Layout, done: Int) {
   if done == 0 { return }
   id = done - 1
   alternatives_add_up(layout, id)
-  prove layout.row(id).size == layout.offsets[done] - layout.offsets[id] by {
-    unfold layout.row(id)
-  }
-
-  prove layout.is_well_formed_at(id) and (layout.is_token(id) or layout.is_alive(id))
-  prove layout.is_token(id) == layout.row(id).is_empty() by { unfold layout.is_well_formed_at(id) }
 }
 
 proof fn choice_gives_two(layout: Layout, id: Int) {
@@ -155,8 +136,6 @@ proof fn choice_gives_two(layout: Layout, id: Int) {
   claim layout.has_two(id)
 
   row = layout.row(id)
-  alternative_fits(layout, id, row[0])
-  alternative_fits(layout, id, row[1])
   live_alternative_gives(layout, id, row[0])
   live_alternative_gives(layout, id, row[1])
   prove every derivation: Derivation {
@@ -173,10 +152,7 @@ proof fn two_extend_to_the_root(layout: Layout, id: Int) {
 
   if id == 0 { return }
   has_setting(layout, id)
-  prove not layout.is_token(id) by {
-    prove layout.is_well_formed_at(id)
-    unfold layout.is_well_formed_at(id)
-  }
+  prove not layout.is_token(id)
 
   prove every setting: Setting {
     if setting.is_around(layout, id) { layout.has_two(0) }
@@ -188,7 +164,6 @@ proof fn two_extend_to_the_root(layout: Layout, id: Int) {
     } by {
       fills_its_setting(layout, setting, id, a)
       fills_its_setting(layout, setting, id, b)
-      prove setting.with_child(layout, id, a) != setting.with_child(layout, id, b)
     }
 
     two_extend_to_the_root(layout, setting.parent)
@@ -204,8 +179,6 @@ proof fn no_choice_gives_one(layout: Layout, id: Int, a: Derivation, b: Derivati
   claim a == b
 
   only = layout.row(id)[0]
-  alternative_fits(layout, id, only)
-  prove layout.gives(only, a) and layout.gives(only, b)
   if only.prefix is some(prefix)
       and a is :token(x) | :phrase(x, _)
       and b is :token(y) | :phrase(y, _) {

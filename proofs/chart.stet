@@ -114,13 +114,11 @@ proof fn next_seeds(
 
   prove every item: Item { found.has(item) == is_seed(tables, longer, item) } by {
     items.items_stay(tables.rules, input, matched, item.slot - 1, item.origin, input.size)
-    unfold is_seed(tables, longer, item)
   }
 
   prove every item in found {
     is_item(tables.rules, longer, item.slot, item.origin, longer.size)
   } by {
-    unfold is_seed(tables, longer, item)
     if tables.slots.get(item.slot - 1)?.next is some(:terminal(terminal)) {
       items.scanned_is_item(tables, longer, item.slot - 1, item.origin, input.size, terminal)
     }
@@ -172,7 +170,6 @@ proof fn step_is_sound(tables: Tables, input: [[u32]], earlier: [Column], item: 
 
   claim is_item(tables.rules, input, new.slot, new.origin, here)
 
-  items.item_facts(tables, input, item.slot, item.origin, here)
   slot = tables.slots[item.slot]
   if slot.next is some(:nonterminal(symbol)) {
     if is_prediction(tables, symbol, here, new) {
@@ -185,7 +182,6 @@ proof fn step_is_sound(tables: Tables, input: [[u32]], earlier: [Column], item: 
 
   if slot.next is none {
     head = tables.rules[slot.rule].head
-    prove is_column(tables, input, item.origin, earlier[item.origin])
     items.completed_is_item(tables, input, new.slot - 1, new.origin, item.origin, head, here)
   }
 }
@@ -200,7 +196,6 @@ proof fn nothing_is_missed(tables: Tables, input: [[u32]], earlier: [Column], fo
   prove every item: Item {
     if is_item(tables.rules, input, item.slot, item.origin, input.size) { found.has(item) }
   } by {
-    unfold is_item(tables.rules, input, item.slot, item.origin, input.size)
     prove every stack: Stack {
       if stack.shows(tables.rules, input, item.slot, item.origin, input.size) { found.has(item) }
     } by {
@@ -232,38 +227,20 @@ proof fn top_is_found(
   claim has_top(tables, below, top, found)
 
   items.top_is_item(tables, input, below, top)
-  item = top_item(tables, below, top)
   if top is :begin(_) {
-    if below is :on(lower, parent) {
-      items.top_is_item(tables, input, lower, parent)
-      top_is_found(tables, input, earlier, found, lower, parent)
-      prove follows(tables, earlier, top_item(tables, lower, parent), item)
-    } else {
-      prove is_seed(tables, input, item) by { unfold is_seed(tables, input, item) }
-    }
+    if below is :on(lower, parent) { top_is_found(tables, input, earlier, found, lower, parent) }
   }
 
-  if top is :token(before) {
-    items.top_is_item(tables, input, below, before)
-    prove is_seed(tables, input, item) by { unfold is_seed(tables, input, item) }
-  }
+  if top is :token(before) { items.top_is_item(tables, input, below, before) }
 
   if top is :phrase(before, inner) {
     items.top_is_item(tables, input, below, before)
-    parent = top_item(tables, below, before)
-    head = inner.head(tables.rules)
     if inner.length() == 0 {
       top_is_found(tables, input, earlier, found, below, before)
-      prove inner.derives(tables.rules, head)
-      prove follows(tables, earlier, parent, item)
     } else {
       items.whole_is_usable(tables.rules, inner)
       items.top_is_item(tables, input, :on(below, before), inner)
       top_is_found(tables, input, earlier, found, :on(below, before), inner)
-      child = top_item(tables, :on(below, before), inner)
-      prove is_column(tables, input, child.origin, earlier[child.origin])
-      prove earlier[child.origin].waiting.has(Entry { symbol: head, item: parent })
-      prove follows(tables, earlier, child, item)
     }
   }
 }
@@ -279,13 +256,6 @@ proof fn scanning_is_exact(tables: Tables, input: [[u32]], scanning: [Entry]) {
   claim every terminal: u32 {
     (any entry in scanning { entry.symbol == terminal })
       == begins_sentence(tables.rules, input + [[terminal]])
-  }
-
-  prove every entry in scanning { begins_sentence(tables.rules, input + [[entry.symbol]]) } by {
-    prove belongs(tables, input, input.size, :scanning, entry)
-    items.item_facts(tables, input, entry.item.slot, entry.item.origin, input.size)
-    prove items.awaits(tables, input, entry.symbol, entry.item.slot, entry.item.origin)
-    items.prediction_is_exact(tables, input, entry.symbol)
   }
 
   prove every symbol: u32 {
@@ -319,8 +289,6 @@ proof fn completion_is_exact(tables: Tables, input: [[u32]], entries: [Entry]) {
   if is_found {
     prove entries.has(entries[0])
     items.item_facts(tables, input, entries[0].item.slot, 0, input.size)
-    unfold items.spans(tables.rules, input, start_symbol, 0, input.size)
-    prove is_sentence(tables.rules, input)
   }
 
   prove every whole: Derivation {
@@ -329,7 +297,6 @@ proof fn completion_is_exact(tables: Tables, input: [[u32]], entries: [Entry]) {
     items.whole_is_usable(tables.rules, whole)
     items.top_is_item(tables, input, :bottom, whole)
     prove entries.has(Entry { symbol: start_symbol, item: top_item(tables, :bottom, whole) })
-    prove entries.has(entries[0])
   }
 }
 
@@ -347,8 +314,6 @@ proof fn waiting_are_under_way(chart: Chart, end: Int) {
     has_under_way(chart.tables, waiting, item) == chart.is_under_way(item, end)
   }
 
-  prove are_entries(chart.tables, chart.input, end, :waiting, waiting)
-  prove every entry in waiting { belongs(chart.tables, chart.input, end, :waiting, entry) }
   prove every item: Item {
     if chart.is_under_way(item, end) { has_under_way(chart.tables, waiting, item) }
   } by {

@@ -114,22 +114,6 @@ proof fn entries_give_the_ways(source: Chart, span: Span, entries: [Entry], done
         == any at in 0..done { is_split(source, entries[at].item, span.end, way) }
     }
   }
-
-  if span.subject is :nonterminal(number)
-      and every entry in entries[..done] { entry.item.origin == span.start } {
-    prove every entry in entries { entries.has(entry) and entry.symbol == number }
-    prove every at in 0..done {
-      finishes(source, entries[at].item.slot, number, span.start, span.end)
-    }
-
-    prove every slot: u32 {
-      if finishes(source, slot, number, span.start, span.end) {
-        any at in 0..done { entries[at].item == Item { slot, origin: span.start } }
-      }
-    } by {
-      prove entries.has(Entry { symbol: number, item: Item { slot, origin: span.start } })
-    }
-  }
 }
 
 // Two items that finish the same span have different rules.
@@ -143,15 +127,6 @@ proof fn rule_is_new(source: Chart, span: Span, entries: [Entry], done: Int) {
   claim entries[done].item.origin == span.start
   claim every at in 0..done {
     slots.get(entries[at].item.slot)?.rule != slots.get(entries[done].item.slot)?.rule
-  }
-
-  prove entries.has(entries[done])
-  slot_neighbors(source.tables.rules, slots, entries[done].item.slot)
-  prove every at in 0..done {
-    slots.get(entries[at].item.slot)?.rule != slots.get(entries[done].item.slot)?.rule
-  } by {
-    prove entries.has(entries[at]) and entries[at] != entries[done]
-    slot_neighbors(source.tables.rules, slots, entries[at].item.slot)
   }
 }
 
@@ -173,24 +148,6 @@ proof fn entries_give_the_middles(
     if source.is_under_way(before, start) and is_finished(source, number, start, end) {
       any entry in entries { entry.item.origin == start }
     }
-  }
-
-  prove every entry in entries {
-    entry.item.origin <= end and finishes(source, entry.item.slot, number, entry.item.origin, end)
-  } by {
-    prove entries.has(entry)
-    items.item_facts(source.tables, source.input, entry.item.slot, entry.item.origin, end)
-  }
-
-  prove every start: u32 {
-    every slot: u32 {
-      if source.is_under_way(before, start) and finishes(source, slot, number, start, end) {
-        any entry in entries { entry.item.origin == start }
-      }
-    }
-  } by {
-    items.item_facts(source.tables, source.input, before.slot, before.origin, start)
-    prove entries.has(Entry { symbol: number, item: Item { slot, origin: start } })
   }
 }
 
@@ -300,12 +257,10 @@ proof fn derivation_has_split(source: Chart, item: Item, end: u32, derivation: D
     middle = item.origin + before.length()
     slot_describes(rules, source.tables.slots, before)
     items.sibling_is_item(source.tables, source.input, item.slot, item.origin, end, before)
-    prove if before.dot() == 0 { before is :begin(_) }
     prove prefix_stands_for(source, way, before)
     if derivation is :phrase(_, inner) {
       slot_describes(rules, source.tables.slots, inner)
       items.inner_is_item(source.tables, source.input, item.slot - 1, item.origin, middle, inner)
-      prove finishes(source, u32(slot_of(rules, inner)), inner.head(rules), u32(middle), end)
     }
   }
 }
@@ -320,7 +275,6 @@ proof fn split_is_sound(source: Chart, item: Item, end: u32, way: Way<Span>) {
 
   // Where the reader takes the only split without looking, some derivation shows that it's there.
   slot_neighbors(rules, source.tables.slots, item.slot)
-  items.item_has_derivation(rules, source.input, item.slot, item.origin, end)
   prove every derivation: Derivation {
     if covers(rules, source.input, derivation, item.slot, item.origin, end) {
       is_sound(source, item, end, way)
@@ -346,12 +300,6 @@ proof fn split_has_derivation(
   claim covers(rules, source.input, derivation, item.slot, item.origin, end)
 
   items.item_facts(source.tables, source.input, item.slot, item.origin, end)
-  slot_neighbors(rules, source.tables.slots, item.slot)
-  unfold tables.is_usable(rules, way.rule)
-  if derivation is :token(before) | :phrase(before, _) and way.last is some(last) {
-    prove covers(rules, source.input, before, item.slot - 1, item.origin, last.start)
-    slot_describes(rules, source.tables.slots, before)
-  }
 }
 
 // Whether a way's children are in the chart, and cover the span's tokens one after the other.
@@ -382,13 +330,6 @@ proof fn way_is_sound(source: Chart, span: Span, way: Way<Span>) {
 
   claim goal
 
-  prove any slot: u32 {
-    is_slot_of(source, span, slot)
-      and is_split(source, Item { slot, origin: span.start }, span.end, way)
-  } by {
-    if span.subject is :prefix(own) { prove is_slot_of(source, span, own) }
-  }
-
   prove every slot: u32 {
     if is_slot_of(source, span, slot)
         and is_split(source, Item { slot, origin: span.start }, span.end, way) {
@@ -397,13 +338,10 @@ proof fn way_is_sound(source: Chart, span: Span, way: Way<Span>) {
   } by {
     item = Item { slot, origin: span.start }
     split_is_sound(source, item, span.end, way)
-    slot_neighbors(source.tables.rules, source.tables.slots, slot)
-    prove fits_span(source, span, way)
     prove every derivation: Derivation {
       if leads_to(source, way, derivation) { stands_for(source, span, derivation) }
     } by {
       split_has_derivation(source, item, span.end, way, derivation)
-      slot_describes(source.tables.rules, source.tables.slots, derivation)
     }
   }
 }
@@ -415,7 +353,6 @@ proof fn derivation_has_way(source: Chart, span: Span, derivation: Derivation) {
   }
 
   rules = source.tables.rules
-  slot_describes(rules, source.tables.slots, derivation)
   item = Item { slot: u32(slot_of(rules, derivation)), origin: span.start }
   if span.subject is :nonterminal(number) {
     items.whole_is_usable(rules, derivation)
@@ -426,12 +363,9 @@ proof fn derivation_has_way(source: Chart, span: Span, derivation: Derivation) {
     } by {
       items.sibling_is_item(source.tables, source.input, slot, span.start, span.end, derivation)
     }
-
-    prove finishes(source, item.slot, number, span.start, span.end)
   }
 
   derivation_has_split(source, item, span.end, derivation)
-  prove is_way_of(source, span, way_for(source, item, span.end, derivation))
 }
 
 proof fn span_has_derivation(source: Chart, span: Span) {
@@ -439,45 +373,6 @@ proof fn span_has_derivation(source: Chart, span: Span) {
 
   spec goal = any derivation: Derivation { stands_for(source, span, derivation) }
   claim goal
-
-  rules = source.tables.rules
-  if span.subject is :prefix(own) { prove is_slot_of(source, span, own) }
-  prove every slot: u32 {
-    if is_slot_of(source, span, slot) { goal }
-  } by {
-    items.item_has_derivation(rules, source.input, slot, span.start, span.end)
-    prove every derivation: Derivation {
-      if covers(rules, source.input, derivation, slot, span.start, span.end) {
-        stands_for(source, span, derivation)
-      }
-    } by {
-      slot_describes(rules, source.tables.slots, derivation)
-    }
-  }
-}
-
-// A span's ways are told apart by their rules, and by where their last symbols begin.
-proof fn ways_differ(source: Chart, span: Span, a: Way<Span>, b: Way<Span>) {
-  require is_way_of(source, span, a), is_way_of(source, span, b), a != b
-
-  spec goal = a.rule != b.rule or (a.last is some(x) and b.last is some(y) and x.start != y.start)
-  claim goal
-
-  if span.subject is :nonterminal(number) {
-    slots = source.tables.slots
-    prove every x: u32 {
-      every y: u32 {
-        if finishes(source, x, number, span.start, span.end)
-            and finishes(source, y, number, span.start, span.end)
-            and slots[x].rule == slots[y].rule {
-          x == y
-        }
-      }
-    } by {
-      slot_neighbors(source.tables.rules, slots, x)
-      slot_neighbors(source.tables.rules, slots, y)
-    }
-  }
 }
 
 spec fn is_reading(source: Chart, rows: [Row<Span>], layout: Layout) -> Bool {
@@ -497,10 +392,6 @@ proof fn node_is_drawn(source: Chart, rows: [Row<Span>], layout: Layout, id: Int
   }
 
   claim every at, way in rows[id].ways { is_way(keys_of(rows), layout.row(id)[at], way) }
-
-  unfold is_reading(source, rows, layout)
-  prove is_row(source, rows[id])
-  unfold is_row(source, rows[id])
 }
 
 proof fn alternative_is_drawn(source: Chart, rows: [Row<Span>], layout: Layout, id: Int, at: Int) {
@@ -514,11 +405,6 @@ proof fn alternative_is_drawn(source: Chart, rows: [Row<Span>], layout: Layout, 
   claim if layout.row(id)[at].last is some(child) {
     is_node_for(source, rows[Int(child)].key, layout.nodes[Int(child)])
   }
-
-  node_is_drawn(source, rows, layout, id)
-  prove rows[id].ways.has(rows[id].ways[at])
-  if layout.row(id)[at].prefix is some(child) { node_is_drawn(source, rows, layout, Int(child)) }
-  if layout.row(id)[at].last is some(child) { node_is_drawn(source, rows, layout, Int(child)) }
 }
 
 proof fn node_is_in_chart(source: Chart, rows: [Row<Span>], layout: Layout, id: Int) {
@@ -526,18 +412,14 @@ proof fn node_is_in_chart(source: Chart, rows: [Row<Span>], layout: Layout, id: 
   decreases id
   claim is_in_chart(source, rows[id].key)
 
-  prove if id == 0 { is_in_chart(source, rows[0].key) } else { layout.has_parent(id) } by {
-    unfold is_reading(source, rows, layout)
-  }
+  prove if id == 0 { is_in_chart(source, rows[0].key) } else { layout.has_parent(id) }
 
-  unfold layout.has_parent(id)
   prove every parent in 0..id {
     every at in 0..layout.row(parent).size {
       if layout.row(parent)[at].has_child(id) { is_in_chart(source, rows[id].key) }
     }
   } by {
     node_is_in_chart(source, rows, layout, parent)
-    alternative_is_drawn(source, rows, layout, parent, at)
     way_is_sound(source, rows[parent].key, rows[parent].ways[at])
   }
 }
@@ -577,7 +459,6 @@ proof fn node_has_its_derivations(
 
   if stands_for(source, rows[id].key, derivation) {
     derivation_has_way(source, rows[id].key, derivation)
-    prove any way in rows[id].ways { leads_to(source, way, derivation) }
   }
 }
 
@@ -607,14 +488,11 @@ proof fn node_is_well_formed(source: Chart, rows: [Row<Span>], layout: Layout, i
   } by {
     alternative_is_drawn(source, rows, layout, id, earlier)
     alternative_is_drawn(source, rows, layout, id, later)
-    ways_differ(source, rows[id].key, rows[id].ways[earlier], rows[id].ways[later])
   }
 
   if row.size > 0 {
     prove layout.fits(layout.nodes[id], row[0]) and not layout.is_token(id)
   }
-
-  unfold layout.is_well_formed_at(id)
 }
 
 proof fn rows_have_every_derivation(source: Chart, rows: [Row<Span>], layout: Layout) {
@@ -637,10 +515,8 @@ proof fn rows_have_every_derivation(source: Chart, rows: [Row<Span>], layout: La
   } by {
     items.whole_is_usable(rules, whole)
     items.top_is_item(source.tables, source.input, :bottom, whole)
-    prove finishes(source, u32(slot_of(rules, whole)), start_symbol, 0, u32(source.input.size))
   }
 
-  prove is_reading(source, rows, layout) by { unfold is_reading(source, rows, layout) }
   node_is_drawn(source, rows, layout, 0)
   prove every id in 0..rows.size { layout.is_well_formed_at(id) } by {
     node_is_well_formed(source, rows, layout, id)

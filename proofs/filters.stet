@@ -30,11 +30,6 @@ spec fn is_copied_row<K: Key + Copy + Owned>(
 proof fn is_new_alternative(source: Layout, id: Int, at: Int) {
   require source.is_well_formed(), 0 <= id < source.nodes.size, 0 <= at < source.row(id).size
   claim not source.row(id)[..at].has(source.row(id)[at])
-
-  prove source.is_well_formed_at(id)
-
-  unfold source.is_well_formed_at(id)
-  prove every earlier in 0..at { source.differ(source.row(id)[earlier], source.row(id)[at]) }
 }
 
 spec fn original(origins: [NodeId], alternative: Alternative) -> Alternative {
@@ -87,17 +82,6 @@ proof fn rows_make_a_copy<K: Key + Copy + Owned>(
   prove every id in 0..rows.size {
     original_row(copies, origins, id) == originals(rows[id].ways, origin)
       and is_copy_at(source, copies, origins, id)
-  } by {
-    prove every at in 0..rows[id].ways.size {
-      has_children_below(copies.row(id)[at], rows.size)
-        and original(origins, copies.row(id)[at]) == originals(rows[id].ways, origin)[at]
-    } by {
-      prove is_way(keys_of(rows), copies.row(id)[at], rows[id].ways[at])
-    }
-
-    prove original_row(copies, origins, id) == originals(rows[id].ways, origin)
-    prove is_copied_row(source, rows[id], origin)
-    unfold is_copy_at(source, copies, origins, id)
   }
 }
 
@@ -115,12 +99,6 @@ proof fn alternative_is_copied(
     source.row(Int(origins[id])).has(original(origins, alternative))
   claim every earlier in 0..at {
     original(origins, copies.row(id)[earlier]) != original(origins, alternative)
-  }
-
-  prove is_copy_at(source, copies, origins, id)
-  unfold is_copy_at(source, copies, origins, id)
-  prove every other in 0..=at {
-    original_row(copies, origins, id)[other] == original(origins, copies.row(id)[other])
   }
 }
 
@@ -165,7 +143,6 @@ proof fn copy_is_well_formed(source: Layout, copies: Layout, origins: [NodeId], 
   prove every later in 0..row.size {
     every earlier in 0..later { copies.differ(row[earlier], row[later]) }
   } by {
-    alternative_is_copied(source, copies, origins, id, earlier)
     alternative_is_copied(source, copies, origins, id, later)
     alternatives_differ(
       source,
@@ -174,14 +151,6 @@ proof fn copy_is_well_formed(source: Layout, copies: Layout, origins: [NodeId], 
       original(origins, row[later]),
     )
   }
-
-  if row.size > 0 {
-    prove copies.fits(copies.nodes[id], row[0]) and not copies.is_token(id)
-  }
-
-  prove source.is_well_formed_at(origin)
-  unfold source.is_well_formed_at(origin)
-  unfold copies.is_well_formed_at(id)
 }
 
 proof fn alternatives_differ(layout: Layout, id: Int, a: Alternative, b: Alternative) {
@@ -191,10 +160,6 @@ proof fn alternatives_differ(layout: Layout, id: Int, a: Alternative, b: Alterna
     layout.row(id).has(b),
     a != b
   claim layout.differ(a, b)
-
-  prove layout.is_well_formed_at(id)
-
-  unfold layout.is_well_formed_at(id)
 }
 
 proof fn source_has_it_too(
@@ -222,8 +187,6 @@ proof fn source_has_it_too(
     if derivation is :phrase(_, inner) and row[at].last is some(last) {
       source_has_it_too(source, copies, origins, Int(last), inner)
     }
-
-    prove source.gives(original(origins, row[at]), derivation)
   }
 }
 
@@ -247,9 +210,6 @@ proof fn chooses_one_more(source: Layout, id: Int, done: Int, chosen: [Alternati
     if is_live(source, row[done]) { chosen + [row[done]] } else { chosen },
     row[..done + 1],
   )
-
-  is_new_alternative(source, id, done)
-  prove row[..done + 1] == row[..done] + [row[done]]
 }
 
 spec fn is_pruned_row(source: Layout, row: Row<NodeId>) -> Bool {
@@ -289,8 +249,6 @@ proof fn pruning_loses_nothing(source: Layout, rows: [Row<NodeId>], kept: Layout
   }
 
   prove every id in 1..origins.size { is_live_child(source, origins[id]) } by {
-    prove kept.has_parent(id)
-    unfold kept.has_parent(id)
     prove every parent in 0..id {
       every at in 0..kept.row(parent).size {
         if kept.row(parent)[at].has_child(id) { is_live_child(source, origins[id]) }
@@ -334,7 +292,6 @@ proof fn pruned_has_it_too(
     if source.gives(alternative, derivation) { kept.has(id, derivation) }
   } by {
     alternative_fits(source, Int(origins[id]), alternative)
-    prove is_live(source, alternative)
     prove original_row(kept, origins, id).has(alternative)
   }
 }

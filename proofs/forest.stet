@@ -12,13 +12,6 @@ proof fn is_drawn<K: Key + Copy + Owned>(layout: Layout, keys: [K], rows: [Row<K
 
   require every at, row in rows { are_ways(keys, layout.packed, layout.offsets[at], row.ways) }
   claim layout.is_drawn_from(rows)
-
-  prove keys_of(rows) == keys
-  prove every id in 0..rows.size {
-    layout.row(id) == layout.packed[layout.offsets[id]..layout.offsets[id + 1]]
-  } by {
-    unfold layout.row(id)
-  }
 }
 
 proof fn mentioned_are_connected(layout: Layout) {
@@ -57,12 +50,6 @@ pub proof fn no_derivation_is_repeated(
   claim not (layout.gives(layout.row(id)[a], derivation)
     and layout.gives(layout.row(id)[b], derivation))
 
-  alternative_fits(layout, id, layout.row(id)[a])
-  alternative_fits(layout, id, layout.row(id)[b])
-  prove layout.differ(layout.row(id)[a], layout.row(id)[b]) by {
-    unfold layout.is_well_formed_at(id)
-  }
-
   if derivation is :phrase(_, inner) {
     if layout.row(id)[a].last is some(last) { covers_its_span(layout, Int(last), inner) }
     if layout.row(id)[b].last is some(last) { covers_its_span(layout, Int(last), inner) }
@@ -80,7 +67,6 @@ proof fn covers_its_span(layout: Layout, id: Int, derivation: Derivation) {
   prove every alternative in layout.row(id) {
     if layout.gives(alternative, derivation) { goal }
   } by {
-    alternative_fits(layout, id, alternative)
     if derivation is :token(before) | :phrase(before, _) and alternative.prefix is some(prefix) {
       covers_its_span(layout, Int(prefix), before)
     }
@@ -98,15 +84,6 @@ internal proof fn alternative_fits(layout: Layout, id: Int, alternative: Alterna
     layout.fits(layout.nodes[id], alternative)
   claim if alternative.last is some(last) and layout.is_token(Int(last)) {
     layout.nodes[last].end == layout.nodes[last].start + 1 and layout.row(Int(last)).is_empty()
-  }
-
-  prove 0 <= id < layout.nodes.size by { unfold layout.row(id) }
-  prove layout.is_well_formed_at(id)
-
-  unfold layout.is_well_formed_at(id)
-  if alternative.last is some(last) {
-    prove layout.is_well_formed_at(Int(last))
-    unfold layout.is_well_formed_at(Int(last))
   }
 }
 
@@ -150,17 +127,6 @@ proof fn gives_joined(
 
   spec whole = joined(layout, alternative, before, inner)
   claim layout.gives(alternative, whole), layout.has(id, whole)
-
-  alternative_fits(layout, id, alternative)
-  prove if alternative.prefix is not none { before.rule() == alternative.rule }
-}
-
-proof fn live_child_has_one(layout: Layout, child: NodeId?) {
-  require is_live_child(layout, child)
-  claim any derivation: Derivation { child_has(layout, child, derivation) }
-
-  if child is some(id) and not layout.is_token(Int(id)) { return }
-  prove child_has(layout, child, :begin(0))
 }
 
 // An alternative whose children have trees has one too.
@@ -170,8 +136,6 @@ proof fn live_alternative_gives(layout: Layout, id: Int, alternative: Alternativ
   spec goal = any whole: Derivation { layout.gives(alternative, whole) and layout.has(id, whole) }
   claim goal
 
-  live_child_has_one(layout, alternative.prefix)
-  live_child_has_one(layout, alternative.last)
   prove every before: Derivation {
     every inner: Derivation {
       if child_has(layout, alternative.prefix, before)
@@ -247,11 +211,9 @@ proof fn found_is_alive(layout: Layout, clauses: [horn.Clause], reasons: [horn.R
     clause = clauses[reason.clause]
     if clause.first is some(premise) { found_is_alive(layout, clauses, reasons, premise) }
     if clause.second is some(premise) { found_is_alive(layout, clauses, reasons, premise) }
-    prove clauses.has(clause)
     prove every alternative in layout.row(id) {
       if clause == clause_for(layout, id, alternative) { layout.is_alive(id) }
     } by {
-      alternative_fits(layout, id, alternative)
       live_alternative_gives(layout, id, alternative)
     }
   }
@@ -274,7 +236,6 @@ proof fn alive_is_found(
   prove every alternative in layout.row(id) {
     if layout.gives(alternative, derivation) { goal }
   } by {
-    alternative_fits(layout, id, alternative)
     prove clauses.has(clause_for(layout, id, alternative))
     if derivation is :token(before) | :phrase(before, _) and alternative.prefix is some(prefix) {
       alive_is_found(layout, clauses, reasons, Int(prefix), before)

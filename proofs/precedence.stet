@@ -80,7 +80,6 @@ proof fn kept_between(
   if grouping is :infix(left, rank, right) {
     kept_between(left, Neighbors { left: neighbors.left, right: rank }, levels, first, last)
     kept_between(right, Neighbors { left: rank, right: neighbors.right }, levels, first, last)
-    prove grouping.operators()[left.operators().size] == rank
   }
 }
 
@@ -91,17 +90,8 @@ pub proof fn no_two_groupings_are_proper(a: Grouping, b: Grouping, levels: [Asso
   claim a == b
 
   if a is :infix(a_left, a_rank, a_right) and b is :infix(b_left, b_rank, b_right) {
-    i = a_left.operators().size
-    j = b_left.operators().size
-    prove a.operators()[i] == a_rank and b.operators()[j] == b_rank
-    prove if i < j {
-      b_left.operators()[i] == a_rank and a_right.operators()[j - i - 1] == b_rank
-    }
-
-    prove if j < i {
-      a_left.operators()[j] == b_rank and b_right.operators()[i - j - 1] == a_rank
-    }
-
+    // If the two had different roots, each root would be inside the other's operand.
+    prove a_left.operators().size == b_left.operators().size
     no_two_groupings_are_proper(a_left, b_left, levels)
     no_two_groupings_are_proper(a_right, b_right, levels)
   }

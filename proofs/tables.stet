@@ -40,10 +40,6 @@ internal proof fn slot_neighbors(rules: [Rule], slots: [Slot], number: Int) {
       and before.dot == slot.dot - 1
       and before.next == rules[slot.rule].body[slot.dot - 1]
   }
-
-  prove is_slot(rules, number, slot) by { unfold are_slots_of(rules, slots) }
-  if slot.next is not none { slot_at(rules, slots, slot.rule, slot.dot + 1) }
-  if slot.dot > 0 { slot_at(rules, slots, slot.rule, slot.dot - 1) }
 }
 
 // A derivation can be finished if the rest of its rule derives something. That can't disagree with
@@ -64,10 +60,6 @@ internal proof fn finishes(
 
   spec goal = any whole: Derivation {
     finishes_as(rules, input, start, begun, with_terminals, whole)
-  }
-
-  if begun.next(rules) is none {
-    prove finishes_as(rules, input, start, begun, with_terminals, begun)
   }
 
   if begun.next(rules) is some(:terminal(_)) {
@@ -167,7 +159,6 @@ proof fn clause_is_true(
   require if clause.second is some(fact) { meaning(count, rules, slots, with_terminals, fact) }
   claim meaning(count, rules, slots, with_terminals, clause.conclusion)
 
-  slot_neighbors(rules, slots, number)
   if clause.conclusion != count + number { rule_derives(rules, slots[number].rule, with_terminals) }
 }
 
@@ -297,7 +288,6 @@ proof fn fact_is_true(
       fact_is_true(count, rules, slots, with_terminals, clauses, reasons, premise)
     }
 
-    prove clauses.has(clause)
     prove every number in 0..slots.size {
       if is_clause_for(count, rules, slots, with_terminals, number, clause) {
         meaning(count, rules, slots, with_terminals, fact)
