@@ -84,17 +84,19 @@ Feeding takes at most cubic time and quadratic memory, and the forest takes at m
 | The same | 400 | 0.06 s | 0.5 s | 0.8 s |
 
 ## What's proved, and what's tested
-These are proved, for calls that return. The first two are about generic code, and are checked for Int and for the types that the demo and the benchmark use.
-- A refused token leaves the parser exactly as it was.
-- `expected()` lists a terminal exactly when some sentence continues with it, and a token is accepted exactly when it matches one of those. `is_complete()` is true exactly when the tokens are a sentence.
-- The forest has every derivation of the tokens exactly once, and nothing else.
-- Every node of a forest is part of some whole tree, and `is_ambiguous()` is true exactly when there are two.
-- A filter never adds a derivation or repeats one. That it keeps those that pass is only tested.
-- In an expression of any length whose operators are all infix and ranked, the precedence rule keeps a grouping exactly when each operand holds only tighter operators, or equal ones that associate to its side. It never keeps two, and it keeps one unless a level is `:neither`. An operator with no rank is never rejected. Prefix and postfix operators, working out each rule's rank and operands, and applying the rule to a forest are only tested.
+These are proved for every grammar and input, for calls that return. language.stet says what a derivation and a sentence are, and meaning.stet says which derivations a forest has.
+- **Prediction.** `expected()` lists a terminal exactly when some sentence continues with it, and `is_complete()` is true exactly when the tokens are a sentence.
+- **Refusal.** A token is accepted exactly when it matches an expected terminal, and a refused one leaves the parser exactly as it was.
+- **The forest** has every derivation of the tokens exactly once, and nothing else.
+- **Every node** of a forest, filtered or not, is part of some whole tree, and `is_ambiguous()` is true exactly when there's a second tree. That `count()` is right is only tested.
+- **A filter** never adds a derivation or repeats one. That it removes just those that fail your test is only tested.
+- **Precedence.** In an expression of any length whose operators are all infix and ranked, the rule keeps a grouping exactly when each operand holds only tighter operators, or equal ones that associate to its side. It never keeps two groupings, and it keeps one unless a level is `:neither`. An operator with no rank is never rejected. Prefix and postfix operators, working out each rule's rank and operands, and applying the rule to a forest are only tested.
 
-The rest is tested against slow models that share no code with the package, on awkward and random grammars with inputs of up to five tokens:
-- The parser accepts exactly the grammar's sentences, and expects exactly the terminals that one continues with.
-- The forest has each derivation once and nothing else, its count is right, and its iterator repeats no tree. Where there are over 100 derivations, the comparison covers the small ones and the first that are listed.
-- A filter keeps exactly the trees that pass it, and precedence leaves the tree that a shunting-yard parser builds.
+The proofs about a forest stop at its nodes and their alternatives. `trees()`, `only_tree()`, `phrase()` and a tree's own calls are only tested, as are `feed_all`, `unproductive_names()` and the order of `expected()`. Generic code is proved for Int, and for the types and closures in demo/, bench/ and tests/instances.stet. If your program has claims of its own, its first `stet prove` repeats some of these proofs, which adds about half a minute.
 
-The cubic bound isn't proved. Tests check the forest's size, and run the benchmark under a time limit. Indexes and conversions that aren't proved safe are checked at run time.
+The tests compare the package with slow models that share no code with it:
+- **Small cases,** of up to five tokens on awkward and random grammars. The models write out sentences and trees, and these are compared with the predictions, the forest, its count, its iterator and what a filter keeps. Where there are over 100 derivations, the comparison covers the small ones and the first that are listed.
+- **Large cases,** of up to 30 tokens, on the awkward grammars and on random ones with up to 16 rules, six nonterminals, four terminals and bodies of six symbols. They check the prediction at each token, and every node of the forest and its count, before and after a filter.
+- **Precedence** leaves the tree that a shunting-yard parser builds, on random expressions and levels.
+
+The bounds on time and memory aren't proved, and nor is it proved that every call returns. test/growth.py counts the work of feeding, building the forest, each filter and finding the first tree, on seven grammars. It fails if doubling the input shows one of them growing faster than cubic, or faster than linear or quadratic where that's expected, or feeding's memory growing faster than quadratic. It allows 0.25 in the exponent. `count()` isn't held to that, since its numbers grow with the input too. Indexes and conversions that aren't proved safe are checked at run time.
