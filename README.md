@@ -92,7 +92,7 @@ These are proved for every grammar and input, for calls that return. language.st
 - **A filter** never adds a derivation or repeats one. That it removes just those that fail your test is only tested.
 - **Precedence.** In an expression of any length whose operators are all infix and ranked, the rule keeps a grouping exactly when each operand holds only tighter operators, or equal ones that associate to its side. It never keeps two groupings, and it keeps one unless a level is `:neither`. An operator with no rank is never rejected. Prefix and postfix operators, working out each rule's rank and operands, and applying the rule to a forest are only tested.
 
-The proofs about a forest stop at its nodes and their alternatives. `trees()`, `only_tree()`, `phrase()` and a tree's own calls are only tested, as are `feed_all`, `unproductive_names()` and the order of `expected()`. Generic code is proved for Int, and for the types and closures in demo/, bench/ and tests/instances.stet. If your program has claims of its own, its first `stet prove` repeats some of these proofs, which adds about half a minute.
+The proofs about a forest stop at its nodes and their alternatives. `trees()`, `only_tree()`, `phrase()` and a tree's own calls are only tested, as are `feed_all`, `unproductive_names()` and the order of `expected()`. Generic code is proved for Int, and for the types and closures in demo/, bench/ and tests/instances.stet. If your program has claims of its own, its first `stet prove` may repeat some of these proofs, which takes about half a minute.
 
 The tests compare the package with slow models that share no code with it:
 - **Small cases,** of up to five tokens on awkward and random grammars. The models write out sentences and trees, and these are compared with the predictions, the forest, its count, its iterator and what a filter keeps. Where there are over 100 derivations, the comparison covers the small ones and the first that are listed.
