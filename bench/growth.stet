@@ -6,6 +6,7 @@ import earley { Forest, Grammar, Level, Parser, Rule, Symbol }
 table Family  | rules: Str                | unit: Str  | ending: Str {
   layered     | "EE+T ET TT*F TF F(E) Fn" | "n*(n+n)+" | "n"
   right_list  | "LaL L"                   | "a"        | ""
+  senses      | "LLW L Wa WV Va"          | "a"        | ""
   palindromes | "SaSa Sa"                 | "aa"       | "a"
   pairs       | "SSS Sa"                  | "a"        | ""
   long_rules  | "SSSSSS SSS Sa"           | "a"        | ""
@@ -14,7 +15,7 @@ table Family  | rules: Str                | unit: Str  | ending: Str {
 }
 
 // Each stage but the first two starts from the forest.
-type Stage = feed | forest | filter | context | precedence | first_tree
+type Stage = feed | forest | filter | context | precedence | first_tree | count
 
 fn same(token: u8, terminal: u8) -> Bool { token == terminal }
 
@@ -42,6 +43,7 @@ pub fn run(family: Family, stage: Stage, repeats: Size) -> Size {
       size_of(forest.filter_by_precedence(levels))
     }
     :first_tree => forest.trees().first()?.phrases().size else 0
+    :count => if forest.count() is :finite(count) { count.bit_length() } else { 0 }
   }
 }
 
