@@ -99,4 +99,4 @@ The tests compare the package with slow models that share no code with it:
 - **Large cases,** of up to 30 tokens, on the awkward grammars and on random ones with up to 16 rules, six nonterminals, four terminals and bodies of six symbols. They check the prediction at each token, and every node of the forest and its count, before and after a filter.
 - **Precedence** leaves the tree that a shunting-yard parser builds, on random expressions and levels.
 
-The bounds on time and memory aren't proved, and nor is it proved that every call returns. test/growth.py counts the work of feeding, building the forest, each filter and finding the first tree, on seven grammars. It fails if doubling the input shows one of them growing faster than cubic, or faster than linear or quadratic where that's expected, or feeding's memory growing faster than quadratic. It allows 0.25 in the exponent. `count()` isn't held to that, since its numbers grow with the input too. Indexes and conversions that aren't proved safe are checked at run time.
+The bounds on time and memory aren't proved, and nor is it proved that every call returns. test/growth.py counts the work of feeding, building the forest, each filter and finding the first tree, on nine grammars. It fails if doubling the input shows one of them growing faster than cubic, or faster than linear or quadratic where that's expected. It holds their memory and `count()`'s to the forest's bound, and feeding's to quadratic. It allows 0.25 in the exponent. `count()`'s work isn't bounded there, since its numbers grow with the input too: 200,000 words of two senses each take about a second, and five times as many take 25 times as long. Indexes and conversions that aren't proved safe are checked at run time.

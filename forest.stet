@@ -96,7 +96,14 @@ TreeCount is Shown {
 // Counts the trees exactly, without listing them.
 pub fn Forest.count(self) -> TreeCount {
   // Every node is part of some tree, so any cycle can be gone round any number of times.
-  children_first = @as_graph().reverse_toposort() catch _ { return :infinite }
+  children = @as_graph()
+  var children_first = children.reverse_toposort() catch _ { return :infinite }
+
+  // A count can be as long as the input, so each is dropped after its last use. Going from left to
+  // right brings that soon, and a stable sort still has each child before its parents.
+  children_first.sort_by_int(number => @node(NodeId(number)).end)
+  var uses_left = List.filled(@node_count(), 0)
+  for child in children.targets { uses_left[child] += 1 }
 
   one = Nat.from_u64(1)
   var counts = SideTable<NodeId, Nat>.filled(@layout.nodes, one)
@@ -112,6 +119,10 @@ pub fn Forest.count(self) -> TreeCount {
     }
 
     counts[id] = total
+    for child in children.successors(number) {
+      uses_left[child] -= 1
+      if uses_left[child] == 0 { counts[NodeId(child)] = Nat.zero() }
+    }
   }
 
   :finite(counts[@root()])
