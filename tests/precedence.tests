@@ -76,6 +76,14 @@ test "levels don't overrule a grammar that has already chosen" {
   expect groupings(grammar, "n*n+n", [level(:right, "*"), level(:right, "+")]) == ["[[n*n]+n]"]
 }
 
+test "nor do they if the innermost layer has an operator that leads back to the outermost" {
+  grammar = "+: E -> E+T; E -> T; *: T -> T*F; T -> F; ~: F -> ~E; F -> n"
+  levels = [level(:right, "~"), level(:left, "+*")]
+  expect groupings(grammar, "n+n*n", levels) == ["[n+[n*n]]"]
+  expect groupings(grammar, "n*~n+n*n", levels) == ["[n*[~[n+[n*n]]]]"]
+  expect groupings(grammar, "n+n+n", [level(:right, "~+*")]) == ["[[n+n]+n]"]
+}
+
 test "ranking a rule of one symbol does nothing" {
   grammar = "+: E -> E+E; r: E -> R; *: R -> E*E; E -> n"
   for levels in [[level(:left, "r"), level(:left, "+")], [level(:left, "+"), level(:left, "r")]] {
