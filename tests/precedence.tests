@@ -1,5 +1,6 @@
 import earley { Associativity, BadLevels, Level, Tree }
 import random
+import ./compare { parse }
 import ./notation { forest_of }
 
 // Each operator's label is its own character. ~ and - are prefix operators, and ! is postfix.
@@ -188,5 +189,66 @@ test "any levels leave just the tree that a shunting yard builds" (seed: u32) {
     var yard = Yard { levels }
     wanted: List<Text> = if yard.parse(input) is some(tree) { [tree] } else { [] }
     expect groupings(operators, input, levels) == wanted
+  }
+}
+
+// Writes a grammar that has a layer for each level's infix operators, from A to D. Its prefix and
+// postfix operators are innermost and take a whole expression, so only they are ambiguous.
+fn layered_grammar(edit rng: random.Rng, levels: [Level]) -> Text {
+  var grammar = ""
+  for at, Level { associativity, labels } in levels {
+    (own, inner) = ("ABCDE"[at..at + 1], "ABCDE"[at + 1..at + 2])
+    head = if rng.chance(0.5) { own } else { "PQRS"[at..at + 1] }
+    grammar.add("{own} -> {inner}; ")
+    if head != own { grammar.add("{own} -> {head}; ") }
+
+    left = if associativity == :left { own } else { inner }
+    right = if associativity == :right { own } else { inner }
+    for label in labels.filter(is_infix) {
+      grammar.add("{label}: {head} -> {left}{label}{right}; ")
+    }
+  }
+
+  grammar + "~: E -> ~A; -: E -> -A; !: E -> A!; E -> n"
+}
+
+fn is_infix(label: Str) -> Bool { label is not "~" | "-" | "!" }
+
+// Makes the prefix and postfix operators the loosest, and leaves the others as they are.
+fn with_loose_affixes(levels: [Level]) -> List<Level> {
+  [level(:right, "~-"), level(:left, "!")].list()
+    + levels.map(each => Level { ..each, labels: each.labels.filter(is_infix) })
+}
+
+fn check_against_yard(grammar: Str, input: Str, given: [Level], meant: [Level]) {
+  var yard = Yard { levels: meant }
+  wanted: List<Text> = if yard.parse(input) is some(tree) { [tree] } else { [] }
+  kept: List<Text> = if parse(grammar, input) is none {
+    []
+  } else {
+    groupings(grammar, input, given)
+  }
+
+  expect kept == wanted
+}
+
+test "in a layered grammar, levels settle just what the layers leave open" (seed: u32) {
+  var rng = random.new(seed)
+  for _ in 0..10 {
+    layers = random_levels(edit rng)
+    grammar = layered_grammar(edit rng, layers)
+    input = random_expression(edit rng)
+    check_against_yard(grammar, input, layers, layers)
+
+    // These levels disagree with the layers.
+    others = random_levels(edit rng)
+    check_against_yard(grammar, input, with_loose_affixes(others), with_loose_affixes(layers))
+
+    // Whatever the levels are, they only choose between readings. But if < can't be chained, a
+    // loose ~ has to refuse ~n<n<n, as the yard does above, though the grammar allows (~n<n)<n.
+    can_chain = layers.all(each => each.associativity != :neither)
+    if can_chain and parse(grammar, input)?.only_tree() is some(tree) {
+      expect groupings(grammar, input, others) == [grouping(tree, input)]
+    }
   }
 }
