@@ -6,7 +6,7 @@
 
 part proofs/precedence
 
-import graph { Graph }
+import graph { Components, Graph }
 import ./forest { Place }
 import ./tables { Rule, Symbol, Tables }
 
@@ -31,26 +31,35 @@ data Rank { level: Size, associativity: Associativity }
 
 // A rule's first symbol is an operand if it can itself begin with the rule's head, and its last is
 // one if it can end with it. Only there can another operator compete for the same tokens.
-internal type Operator { rank: Rank?, has_left_operand: Bool, has_right_operand: Bool }
+internal type Operator { rank: Rank?, head: u32, left: Operand?, right: Operand? }
 
-// The ranks of the operators whose operands begin or end where a phrase does.
-internal type Neighbors { left: Rank?, right: Rank? }
+// `shut_out` has the nonterminals that the grammar's own layers keep out of the operand. An
+// operator that makes one of them couldn't stand there, so it's no rival, whatever its rank.
+data Operand { shut_out: Set<u32> }
+
+// A ranked operator whose operand begins or ends where a phrase does.
+data Neighbor { rank: Rank, head: u32 }
+internal type Neighbors { left: Neighbor?, right: Neighbor? }
 
 internal fn Neighbors.new() -> Neighbors { Neighbors { left: none, right: none } }
 
 // Returns an Operator for each of the grammar's rules. Later levels bind more tightly.
 internal fn operators_of(grammar: Tables, levels: [Level]) -> List<Operator> fails BadLevels {
   ranks = ranks_of(grammar, levels)
-  left_recursive = recursive_rules(grammar, rule => rule.body.first())
-  right_recursive = recursive_rules(grammar, rule => rule.body.last())
+  left_operands = operands_of(grammar, rule => rule.body.first())
+  right_operands = operands_of(grammar, rule => rule.body.last())
+  layers = Layers.new(grammar)
 
   List.filled_by(grammar.rules.size, number => {
     rule = grammar.rules[number]
+
+    // A rule of one symbol only renames it, and has no operator to rank.
+    rank = if rule.body.size > 1 { ranks.get(rule.label) } else { none }
     Operator {
-      // A rule of one symbol only renames it, and has no operator to rank.
-      rank: if rule.body.size > 1 { ranks.get(rule.label) } else { none },
-      has_left_operand: left_recursive[number],
-      has_right_operand: right_recursive[number],
+      rank,
+      head: rule.head,
+      left: left_operands[number].map(symbol => layers.operand(symbol, rank)),
+      right: right_operands[number].map(symbol => layers.operand(symbol, rank)),
     }
   })
 }
@@ -69,31 +78,56 @@ fn ranks_of(grammar: Tables, levels: [Level]) -> Map<Text, Rank> fails BadLevels
   ranks
 }
 
-// Says for each rule whether following the symbols at one end of the rules leads back to its head.
-fn recursive_rules(grammar: Tables, symbol_at_end: fn(Rule) -> Symbol?) -> List<Bool> {
-  targets: List<u32?> = grammar.rules.map(rule => {
-    if symbol_at_end(rule) is some(:nonterminal(number)) { number } else { none }
+// Returns each rule's nonterminal at one end, if following the symbols at that end of the rules
+// leads from it back to the rule's head.
+fn operands_of(grammar: Tables, symbol_at_end: fn(Rule) -> Symbol?) -> List<u32?> {
+  component = graph_of(grammar, symbol_at_end).strongly_connected_components().labels
+  grammar.rules.map(rule => {
+    some(:nonterminal(operand)) = symbol_at_end(rule) else return none
+    if component[operand] == component[rule.head] { operand } else { none }
   })
+}
 
+// Has an edge from each rule's head to the symbol that's picked from it, if that's a nonterminal.
+fn graph_of(grammar: Tables, pick: fn(Rule) -> Symbol?) -> Graph {
   var successors = List.filled(grammar.nonterminals.size, List<u32>())
-  for number, rule in grammar.rules {
-    if targets[number] is some(target) { successors[rule.head].push(target) }
+  for rule in grammar.rules {
+    if pick(rule) is some(:nonterminal(target)) { successors[rule.head].push(target) }
   }
 
-  component = Graph.of_u32_lists(successors).strongly_connected_components().labels
-  List.filled_by(targets.size, number => {
-    targets[number] is some(target) and component[target] == component[grammar.rules[number].head]
-  })
+  Graph.of_u32_lists(successors)
+}
+
+// Rules that only rename link nonterminals into a family. After `Sum -> Term`, a Term can stand for
+// a Sum, but not the other way round.
+type Layers { renames: Graph, families: Components }
+
+fn Layers.new(grammar: Tables) -> Layers {
+  renames = graph_of(grammar, rule => if rule.body is [only] { only } else { none })
+  Layers { families: renames.connected_components(), renames }
+}
+
+fn Layers.operand(self, symbol: u32, rank: Rank?) -> Operand {
+  // An operator with no rank never asks who its rivals are.
+  if rank is none { return Operand { shut_out: Set<u32>() } }
+
+  // allow(slow-guard): the list that it checks has one item
+  can_stand_for = @renames.reached([symbol])
+  family = @families.members(@families.labels[symbol])
+  Operand { shut_out: Set.of(family.filter(member => not can_stand_for[member])) }
 }
 
 // Says whether this operator wins its operands from the neighbors that compete for them.
 internal fn Operator.fits(self, neighbors: Neighbors) -> Bool {
   own = @rank else return true
-  if @has_left_operand and neighbors.left is some(other) and winner(other, own) != :right {
-    return false
-  }
+  if rival(@left, neighbors.left) is some(other) and winner(other, own) != :right { return false }
+  not (rival(@right, neighbors.right) is some(other) and winner(own, other) != :left)
+}
 
-  not (@has_right_operand and neighbors.right is some(other) and winner(own, other) != :left)
+// Returns the neighbor's rank, if there's an operand on its side that it could be instead.
+fn rival(operand: Operand?, neighbor: Neighbor?) -> Rank? {
+  Neighbor { rank, head } = try neighbor
+  if (try operand).shut_out.has(head) { none } else { rank }
 }
 
 // Says which of two operators gets the operand between them.
@@ -105,15 +139,16 @@ fn winner(left: Rank, right: Rank) -> Associativity {
 // Returns the neighbors of one of this operator's children, given its own.
 internal fn Operator.neighbors_of(self, child: Place, own: Neighbors) -> Neighbors {
   is_first = child.position == 0
+  itself = @rank.map(rank => Neighbor { rank, head: @head })
   var neighbors = Neighbors.new()
-  if is_first and @has_left_operand {
+  if is_first and @left is not none {
     neighbors.left = own.left
-    if not child.is_last { neighbors.right = @rank }
+    if not child.is_last { neighbors.right = itself }
   }
 
-  if child.is_last and @has_right_operand {
+  if child.is_last and @right is not none {
     neighbors.right = own.right
-    if not is_first { neighbors.left = @rank }
+    if not is_first { neighbors.left = itself }
   }
 
   neighbors
@@ -122,7 +157,7 @@ internal fn Operator.neighbors_of(self, child: Place, own: Neighbors) -> Neighbo
 // Of the two ways to group `a x b y c`, the tighter operator's is kept. Between equals it's the one
 // that their associativity names. So both are never kept, and both are lost only under `neither`.
 pub proof fn one_grouping_is_kept(x: Operator, y: Operator, first: Place, last: Place) {
-  require x.has_left_operand, x.has_right_operand, y.has_left_operand, y.has_right_operand
+  require x.can_hold(y), y.can_hold(x)
   require first.position == 0, not first.is_last, last.position > 0, last.is_last
 
   spec x_inside = x.fits(y.neighbors_of(first, Neighbors.new()))
@@ -133,11 +168,23 @@ pub proof fn one_grouping_is_kept(x: Operator, y: Operator, first: Place, last: 
   }
 }
 
+// Whether it's infix, and the other operator isn't shut out of either operand.
+spec fn Operator.can_hold(self, other: Operator) -> Bool {
+  @left is some(left)
+    and @right is some(right)
+    and not left.shut_out.has(other.head)
+    and not right.shut_out.has(other.head)
+}
+
 // A phrase is only ever rejected for an operand that a ranked neighbor competes for.
 pub proof fn no_rejection_without_a_rival(x: Operator, neighbors: Neighbors) {
   claim if not x.fits(neighbors) {
     x.rank is not none
-      and ((x.has_left_operand and neighbors.left is not none)
-        or (x.has_right_operand and neighbors.right is not none))
+      and ((x.left is some(operand)
+          and neighbors.left is some(other)
+          and not operand.shut_out.has(other.head))
+        or (x.right is some(operand)
+          and neighbors.right is some(other)
+          and not operand.shut_out.has(other.head)))
   }
 }

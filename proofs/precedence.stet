@@ -1,4 +1,5 @@
-// What precedence does to a whole expression of infix operators, however long it is.
+// What precedence does to a whole expression of infix operators, however long it is, where one
+// nonterminal is their head and all their operands.
 
 part of precedence
 
@@ -13,7 +14,8 @@ spec fn Grouping.operators(self) -> [Rank] {
 // Whether the filter keeps it. `first` and `last` are the places of an operator's two operands.
 spec fn Grouping.is_kept(self, neighbors: Neighbors, first: Place, last: Place) -> Bool {
   :infix(left, rank, right) = self else return true
-  operator = Operator { rank, has_left_operand: true, has_right_operand: true }
+  operand = Operand { shut_out: Set<u32>() }
+  operator = Operator { rank, head: 0, left: operand, right: operand }
   operator.fits(neighbors)
     and left.is_kept(operator.neighbors_of(first, neighbors), first, last)
     and right.is_kept(operator.neighbors_of(last, neighbors), first, last)
@@ -70,16 +72,17 @@ proof fn kept_between(
 ) {
   require grouping.is_ranked_by(levels)
   require first.position == 0, not first.is_last, last.position > 0, last.is_last
-  require if neighbors.left is some(rank) { rank.is_among(levels) }
-  require if neighbors.right is some(rank) { rank.is_among(levels) }
+  require if neighbors.left is some(other) { other.rank.is_among(levels) }
+  require if neighbors.right is some(other) { other.rank.is_among(levels) }
   claim grouping.is_kept(neighbors, first, last)
     == (grouping.is_proper()
-      and grouping.can_be_inside(neighbors.left, :right)
-      and grouping.can_be_inside(neighbors.right, :left))
+      and grouping.can_be_inside(neighbors.left?.rank, :right)
+      and grouping.can_be_inside(neighbors.right?.rank, :left))
 
   if grouping is :infix(left, rank, right) {
-    kept_between(left, Neighbors { left: neighbors.left, right: rank }, levels, first, last)
-    kept_between(right, Neighbors { left: rank, right: neighbors.right }, levels, first, last)
+    spec root = Neighbor { rank, head: 0 }
+    kept_between(left, Neighbors { left: neighbors.left, right: root }, levels, first, last)
+    kept_between(right, Neighbors { left: root, right: neighbors.right }, levels, first, last)
   }
 }
 

@@ -72,6 +72,12 @@ test "an operator can be a nonterminal, or have several parts" {
   expect groupings(grammar, "nqnqn,n,n*n", levels) == ["[nq[nqn,n],[n*n]]"]
 }
 
+test "an operator can be spread over two rules" {
+  grammar = "~: E -> ~E; E -> C); c: C -> E(E; E -> n"
+  expect groupings(grammar, "~n(n)", [level(:right, "~"), level(:left, "c")]) == ["[~[[n(n])]]"]
+  expect groupings(grammar, "~n(n)", [level(:left, "c"), level(:right, "~")]) == ["[[[~n](n])]"]
+}
+
 test "levels don't overrule a grammar that has already chosen" {
   grammar = "+: E -> E+T; E -> T; *: T -> T*n; T -> n"
   expect groupings(grammar, "n*n+n", [level(:right, "*"), level(:right, "+")]) == ["[[n*n]+n]"]
