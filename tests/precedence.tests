@@ -91,6 +91,14 @@ test "nor do they if the innermost layer has an operator that leads back to the 
   expect groupings(grammar, "n+n+n", [level(:right, "~+*")]) == ["[[n+n]+n]"]
 }
 
+test "an operator is no rival for an operand that could never hold it" {
+  assignments = "=: E -> V=E; +: E -> E+E; E -> n; V -> n; V -> E.n"
+  expect groupings(assignments, "n+n=n", [level(:right, "="), level(:left, "+")]) == ["[n+[n=n]]"]
+
+  sums = "+: E -> E+T; E -> n; T -> ~E; T -> n"
+  expect groupings(sums, "n+n+n", [level(:right, "+")]) == ["[[n+n]+n]"]
+}
+
 test "ranking a rule of one symbol does nothing" {
   grammar = "+: E -> E+E; r: E -> R; *: R -> E*E; E -> n"
   for levels in [[level(:left, "r"), level(:left, "+")], [level(:left, "+"), level(:left, "r")]] {
