@@ -6,7 +6,7 @@
 
 part proofs/precedence
 
-import graph { Components, Graph }
+import graph { Graph }
 import ./forest { Place }
 import ./tables { Rule, Symbol, Tables }
 
@@ -33,9 +33,9 @@ data Rank { level: Size, associativity: Associativity }
 // one if it can end with it. Only there can another operator compete for the same tokens.
 internal type Operator { rank: Rank?, head: u32, left: Operand?, right: Operand? }
 
-// `shut_out` has the nonterminals that the grammar's own layers keep out of the operand. An
-// operator that makes one of them couldn't stand there, so it's no rival, whatever its rank.
-data Operand { shut_out: Set<u32> }
+// A neighbor only competes for an operand if the grammar would let its whole phrase be there
+// instead. `rivals` has the heads of such phrases.
+data Operand { rivals: Set<u32> }
 
 // A ranked operator whose operand begins or ends where a phrase does.
 data Neighbor { rank: Rank, head: u32 }
@@ -46,20 +46,20 @@ internal fn Neighbors.new() -> Neighbors { Neighbors { left: none, right: none }
 // Returns an Operator for each of the grammar's rules. Later levels bind more tightly.
 internal fn operators_of(grammar: Tables, levels: [Level]) -> List<Operator> fails BadLevels {
   ranks = ranks_of(grammar, levels)
-  left_operands = operands_of(grammar, rule => rule.body.first())
-  right_operands = operands_of(grammar, rule => rule.body.last())
+  first = End.new(grammar, rule => rule.body.first())
+  last = End.new(grammar, rule => rule.body.last())
   layers = Layers.new(grammar)
 
-  List.filled_by(grammar.rules.size, number => {
-    rule = grammar.rules[number]
-
+  grammar.rules.map(rule => {
     // A rule of one symbol only renames it, and has no operator to rank.
     rank = if rule.body.size > 1 { ranks.get(rule.label) } else { none }
+    left = first.recursive_symbol(rule.head, rule.body.first())
+    right = last.recursive_symbol(rule.head, rule.body.last())
     Operator {
       rank,
       head: rule.head,
-      left: left_operands[number].map(symbol => layers.operand(symbol, rank)),
-      right: right_operands[number].map(symbol => layers.operand(symbol, rank)),
+      left: left.map(symbol => layers.operand(symbol, last, rank)),
+      right: right.map(symbol => layers.operand(symbol, first, rank)),
     }
   })
 }
@@ -78,16 +78,6 @@ fn ranks_of(grammar: Tables, levels: [Level]) -> Map<Text, Rank> fails BadLevels
   ranks
 }
 
-// Returns each rule's nonterminal at one end, if following the symbols at that end of the rules
-// leads from it back to the rule's head.
-fn operands_of(grammar: Tables, symbol_at_end: fn(Rule) -> Symbol?) -> List<u32?> {
-  component = graph_of(grammar, symbol_at_end).strongly_connected_components().labels
-  grammar.rules.map(rule => {
-    some(:nonterminal(operand)) = symbol_at_end(rule) else return none
-    if component[operand] == component[rule.head] { operand } else { none }
-  })
-}
-
 // Has an edge from each rule's head to the symbol that's picked from it, if that's a nonterminal.
 fn graph_of(grammar: Tables, pick: fn(Rule) -> Symbol?) -> Graph {
   var successors = List.filled(grammar.nonterminals.size, List<u32>())
@@ -98,23 +88,38 @@ fn graph_of(grammar: Tables, pick: fn(Rule) -> Symbol?) -> Graph {
   Graph.of_u32_lists(successors)
 }
 
+// Says which nonterminals each one can have at one of its ends.
+type End { steps: Graph, component: List<u32> }
+
+fn End.new(grammar: Tables, symbol_at_end: fn(Rule) -> Symbol?) -> End {
+  steps = graph_of(grammar, symbol_at_end)
+  End { component: steps.strongly_connected_components().labels, steps }
+}
+
+// Returns the symbol at this end of a rule, if it leads back to the rule's head.
+fn End.recursive_symbol(self, head: u32, symbol: Symbol?) -> u32? {
+  :nonterminal(number) = try symbol else return none
+  if @component[number] == @component[head] { number } else { none }
+}
+
 // Rules that only rename link nonterminals into a family. After `Sum -> Term`, a Term can stand for
 // a Sum, but not the other way round.
-type Layers { renames: Graph, families: Components }
+type Layers { renames: Graph, family: List<u32> }
 
 fn Layers.new(grammar: Tables) -> Layers {
   renames = graph_of(grammar, rule => if rule.body is [only] { only } else { none })
-  Layers { families: renames.connected_components(), renames }
+  Layers { family: renames.connected_components().labels, renames }
 }
 
-fn Layers.operand(self, symbol: u32, rank: Rank?) -> Operand {
+// A rival could be at the operand's end that faces its operator, and isn't of a looser layer.
+fn Layers.operand(self, symbol: u32, facing: End, rank: Rank?) -> Operand {
   // An operator with no rank never asks who its rivals are.
-  if rank is none { return Operand { shut_out: Set<u32>() } }
+  if rank is none { return Operand { rivals: Set<u32>() } }
 
-  // allow(slow-guard): the list that it checks has one item
-  can_stand_for = @renames.reached([symbol])
-  family = @families.members(@families.labels[symbol])
-  Operand { shut_out: Set.of(family.filter(member => not can_stand_for[member])) }
+  // allow(slow-guard): the list that's checked has one item
+  (at_end, can_stand_for) = (facing.steps.reachable([symbol]), @renames.reached([symbol]))
+  rivals = at_end.filter(head => can_stand_for[head] or @family[head] != @family[symbol])
+  Operand { rivals: Set.of(rivals) }
 }
 
 // Says whether this operator wins its operands from the neighbors that compete for them.
@@ -127,7 +132,7 @@ internal fn Operator.fits(self, neighbors: Neighbors) -> Bool {
 // Returns the neighbor's rank, if there's an operand on its side that it could be instead.
 fn rival(operand: Operand?, neighbor: Neighbor?) -> Rank? {
   Neighbor { rank, head } = try neighbor
-  if (try operand).shut_out.has(head) { none } else { rank }
+  if (try operand).rivals.has(head) { rank } else { none }
 }
 
 // Says which of two operators gets the operand between them.
@@ -168,12 +173,12 @@ pub proof fn one_grouping_is_kept(x: Operator, y: Operator, first: Place, last: 
   }
 }
 
-// Whether it's infix, and the other operator isn't shut out of either operand.
+// Whether it's infix, and the other operator is a rival for both its operands.
 spec fn Operator.can_hold(self, other: Operator) -> Bool {
   @left is some(left)
     and @right is some(right)
-    and not left.shut_out.has(other.head)
-    and not right.shut_out.has(other.head)
+    and left.rivals.has(other.head)
+    and right.rivals.has(other.head)
 }
 
 // A phrase is only ever rejected for an operand that a ranked neighbor competes for.
@@ -182,9 +187,9 @@ pub proof fn no_rejection_without_a_rival(x: Operator, neighbors: Neighbors) {
     x.rank is not none
       and ((x.left is some(operand)
           and neighbors.left is some(other)
-          and not operand.shut_out.has(other.head))
+          and operand.rivals.has(other.head))
         or (x.right is some(operand)
           and neighbors.right is some(other)
-          and not operand.shut_out.has(other.head)))
+          and operand.rivals.has(other.head)))
   }
 }

@@ -1,5 +1,5 @@
-// What precedence does to a whole expression of infix operators, however long it is, where one
-// nonterminal is their head and all their operands.
+// What precedence does to a whole expression of infix operators, however long it is, where they're
+// all like one `pattern` but for their ranks, and so are each other's rivals.
 
 part of precedence
 
@@ -12,13 +12,18 @@ spec fn Grouping.operators(self) -> [Rank] {
 }
 
 // Whether the filter keeps it. `first` and `last` are the places of an operator's two operands.
-spec fn Grouping.is_kept(self, neighbors: Neighbors, first: Place, last: Place) -> Bool {
+spec fn Grouping.is_kept(
+  self,
+  pattern: Operator,
+  neighbors: Neighbors,
+  first: Place,
+  last: Place,
+) -> Bool {
   :infix(left, rank, right) = self else return true
-  operand = Operand { shut_out: Set<u32>() }
-  operator = Operator { rank, head: 0, left: operand, right: operand }
+  operator = Operator { ..pattern, rank }
   operator.fits(neighbors)
-    and left.is_kept(operator.neighbors_of(first, neighbors), first, last)
-    and right.is_kept(operator.neighbors_of(last, neighbors), first, last)
+    and left.is_kept(pattern, operator.neighbors_of(first, neighbors), first, last)
+    and right.is_kept(pattern, operator.neighbors_of(last, neighbors), first, last)
 }
 
 // The textbook's rule: an operand has only tighter operators in it, or equal ones that associate to
@@ -51,38 +56,46 @@ spec fn Rank.is_among(self, levels: [Associativity]) -> Bool {
 // The filter keeps a grouping exactly when the textbook does.
 pub proof fn proper_groupings_are_kept(
   grouping: Grouping,
+  pattern: Operator,
   levels: [Associativity],
   first: Place,
   last: Place,
 ) {
-  require grouping.is_ranked_by(levels)
+  require grouping.is_ranked_by(levels), pattern.can_hold(pattern)
   require first.position == 0, not first.is_last, last.position > 0, last.is_last
-  claim grouping.is_kept(Neighbors.new(), first, last) == grouping.is_proper()
+  claim grouping.is_kept(pattern, Neighbors.new(), first, last) == grouping.is_proper()
 
-  kept_between(grouping, Neighbors.new(), levels, first, last)
+  kept_between(grouping, pattern, Neighbors.new(), levels, first, last)
 }
 
 // The same, with any operator on either side.
 proof fn kept_between(
   grouping: Grouping,
+  pattern: Operator,
   neighbors: Neighbors,
   levels: [Associativity],
   first: Place,
   last: Place,
 ) {
-  require grouping.is_ranked_by(levels)
+  require grouping.is_ranked_by(levels), pattern.can_hold(pattern)
   require first.position == 0, not first.is_last, last.position > 0, last.is_last
-  require if neighbors.left is some(other) { other.rank.is_among(levels) }
-  require if neighbors.right is some(other) { other.rank.is_among(levels) }
-  claim grouping.is_kept(neighbors, first, last)
+  require if neighbors.left is some(other) {
+    other.head == pattern.head and other.rank.is_among(levels)
+  }
+
+  require if neighbors.right is some(other) {
+    other.head == pattern.head and other.rank.is_among(levels)
+  }
+
+  claim grouping.is_kept(pattern, neighbors, first, last)
     == (grouping.is_proper()
       and grouping.can_be_inside(neighbors.left?.rank, :right)
       and grouping.can_be_inside(neighbors.right?.rank, :left))
 
   if grouping is :infix(left, rank, right) {
-    spec root = Neighbor { rank, head: 0 }
-    kept_between(left, Neighbors { left: neighbors.left, right: root }, levels, first, last)
-    kept_between(right, Neighbors { left: root, right: neighbors.right }, levels, first, last)
+    spec root = Neighbor { rank, head: pattern.head }
+    kept_between(left, pattern, Neighbors { ..neighbors, right: root }, levels, first, last)
+    kept_between(right, pattern, Neighbors { ..neighbors, left: root }, levels, first, last)
   }
 }
 
