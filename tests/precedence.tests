@@ -99,6 +99,11 @@ test "an operator is no rival for an operand that could never hold it" {
   expect groupings(sums, "n+n+n", [level(:right, "+")]) == ["[[n+n]+n]"]
 }
 
+test "a rule that can never be used doesn't make an operand of a symbol" {
+  grammar = "=: E -> V=E; +: E -> E+E; E -> n; V -> n; V -> EXE"
+  expect groupings(grammar, "n+n=n", [level(:right, "="), level(:left, "+")]) == ["[n+[n=n]]"]
+}
+
 test "ranking a rule of one symbol does nothing" {
   grammar = "+: E -> E+E; r: E -> R; *: R -> E*E; E -> n"
   for levels in [[level(:left, "r"), level(:left, "+")], [level(:left, "+"), level(:left, "r")]] {
