@@ -271,3 +271,27 @@ test "in a layered grammar, levels settle just what the layers leave open" (seed
     }
   }
 }
+
+// Returns a rule for the operator, which is infix, prefix or postfix.
+fn random_operator(edit rng: random.Rng, operator: Str) -> Text {
+  names = List.filled_by(3, _ => ["E", "E", "T", "F"][rng.below(4)])
+  (head, left, right) = (names[0], names[1], names[2])
+  body = ["{left}{operator}{right}", "{operator}{right}", "{left}{operator}"][rng.below(3)]
+  "{head} -> {body}"
+}
+
+test "rules that can never be used change nothing that levels keep" (seed: u32) {
+  var rng = random.new(seed)
+  var grammar = "E -> n; T -> n; F -> n", levels = List<Level>()
+  for operator in ["+", "*", "~"] {
+    grammar.add("; {operator}: {random_operator(edit rng, operator)}")
+    levels.push(level(Associativity.all[rng.below(3)], operator))
+  }
+
+  // X has no rules.
+  padded = grammar + List.filled_by(4, _ => "; {random_operator(edit rng, "X")}").join("")
+  for input in ["???", "????", "?????"] {
+    if parse(grammar, input) is none { continue }
+    expect groupings(padded, input, levels) == groupings(grammar, input, levels)
+  }
+}
