@@ -18,7 +18,7 @@
 - If `feed_all` meets a token that's refused, the tokens before it stay accepted.
 - Trees come in the same order on every run, but that order isn't by size or by rule.
 - A tree names a repeated rule by its first position.
-- Precedence only applies at an end of a rule where the rule is recursive, directly or through other rules' symbols at that same end. So ranking a rule of one symbol, or one that isn't recursive at either end, does nothing. A nullable symbol at the end hides the recursion behind it.
+- Precedence only applies at an end of a rule where the rule is recursive, directly or through other rules' symbols at that same end. So ranking a rule of one symbol, or one that isn't recursive at either end, does nothing. Rules that can never be finished don't count. A nullable symbol at the end hides the recursion behind it.
 - Precedence only rejects a phrase for a neighboring operator that could be its operand instead. One can't if a left operand can't end with its head, or a right operand can't begin with it. Nor can it if rules of one symbol link its head with the operand but don't lead from the operand to the head, as `Sum -> Term` doesn't lead from Term to Sum.
 - A level with a label that no rule has, or a label that's listed twice, fails with `BadLevels`.
 - `filter_in_context` on a forest with cycles only ends if its test passes in finitely many contexts.

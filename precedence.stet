@@ -79,13 +79,14 @@ fn ranks_of(grammar: Tables, levels: [Level]) -> Map<Text, Rank> fails BadLevels
 }
 
 // Has an edge from each rule's head to the symbol that's picked from it, if that's a nonterminal.
+// Like the parser, it leaves out the rules that can never be finished.
 fn graph_of(grammar: Tables, pick: fn(Rule) -> Symbol?) -> Graph {
-  var successors = List.filled(grammar.nonterminals.size, List<u32>())
-  for rule in grammar.rules {
-    if pick(rule) is some(:nonterminal(target)) { successors[rule.head].push(target) }
-  }
-
-  Graph.of_u32_lists(successors)
+  Graph.of(grammar.nonterminals, (edit edges, head) => {
+    for slot in head.first_slots {
+      rule = grammar.rules[grammar.slots[slot].rule]
+      if pick(rule) is some(:nonterminal(target)) { edges.add(target) }
+    }
+  })
 }
 
 // Says which nonterminals each one can have at one of its ends.
