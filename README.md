@@ -87,7 +87,7 @@ Feeding takes at most cubic time and quadratic memory, and the forest takes at m
 These are proved for every grammar and input, for calls that return. language.stet says what a derivation and a sentence are, and meaning.stet says which derivations a forest has.
 - **Prediction.** `expected()` lists a terminal exactly when some sentence continues with it, and `is_complete()` is true exactly when the tokens are a sentence.
 - **Refusal.** A token is accepted exactly when it matches an expected terminal, and a refused one leaves the parser exactly as it was.
-- **The forest** has every derivation of the tokens exactly once, and nothing else.
+- **The forest** has every derivation of the tokens exactly once, and nothing else, and its root spans all the tokens, filtered or not.
 - **Every node** of a forest, filtered or not, is part of some whole tree, and `is_ambiguous()` is true exactly when there's a second tree. That `count()` is right is only tested.
 - **A filter** never adds a derivation or repeats one. That it removes just those that fail your test is only tested.
 - **Precedence.** In an expression of any length whose operators are all ranked and of the form `E -> E op E`, the rule keeps a grouping exactly when each operand holds only tighter operators, or equal ones that associate to its side. It never keeps two groupings, and it keeps one unless a level is `:neither`. An operator with no rank is never rejected. Prefix and postfix operators, layered grammars, working out each rule's rank and operands, and applying the rule to a forest are only tested.

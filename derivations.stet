@@ -24,7 +24,7 @@ type Reader { source: read Chart, under_way: Set<(Item, u32)> }
 
 internal fn forest_of(source: Chart) -> Forest {
   require source.is_complete()
-  claim identical(result.tables, source.tables)
+  claim identical(result.tables, source.tables), result.layout.covers(source.token_count())
   claim every derivation: Derivation {
     result.has(derivation) == derivation.parses(source.tables.rules, source.input)
   }

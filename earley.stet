@@ -116,6 +116,7 @@ pub fn Parser.feed_all(edit self, tokens: [Token]) fails Refused {
 // still be fed afterward.
 pub fn Parser.forest(self) -> Forest? {
   claim (result is not none) == @is_complete()
+  claim if result is some(found) { found.layout.covers(@token_count()) }
   claim if result is some(found) {
     found.layout.is_well_formed() and every derivation: Derivation {
       found.has(derivation) == derivation.parses(@rules(), @input())

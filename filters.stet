@@ -99,6 +99,7 @@ fn Layout.without_dead_ends(self) -> Layout? {
   claim (result is not none) == @is_alive(0)
   claim if result is some(kept) {
     kept.is_forest()
+      and kept.nodes[0] == @nodes[0]
       and every derivation: Derivation { kept.has(0, derivation) == @has(0, derivation) }
   }
 

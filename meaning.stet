@@ -11,11 +11,18 @@ internal spec fn Layout.row(self, id: Int) -> [Alternative] {
 // Whether one of the forest's trees is this derivation.
 internal spec fn Forest.has(self, derivation: Derivation) -> Bool { @layout.has(0, derivation) }
 
-// Whether the other forest has each of this one's derivations.
+// Whether the root's span is all of so many tokens. The other nodes' spans follow from it.
+internal spec fn Layout.covers(self, token_count: Int) -> Bool {
+  @nodes[0].start == 0 and @nodes[0].end == token_count
+}
+
+// Whether the other forest has each of this one's derivations, over the same tokens.
 internal spec fn Forest.is_part_of(self, other: Forest) -> Bool {
-  identical(@tables, other.tables) and every derivation: Derivation {
-    if @has(derivation) { other.has(derivation) }
-  }
+  identical(@tables, other.tables)
+    and @layout.nodes[0] == other.layout.nodes[0]
+    and every derivation: Derivation {
+      if @has(derivation) { other.has(derivation) }
+    }
 }
 
 internal spec fn Layout.has(self, id: Int, derivation: Derivation) -> Bool {
