@@ -68,10 +68,13 @@ demo/main.stet is a longer example, which completes and reads queries:
 A *phrase* is one use of a rule. It has the rule's position, head and label, and the span of tokens that it covers.
 
 ## Filters
-A filter returns a new forest, or none if no tree is left, and you can filter that one again.
+A filter returns a new forest, or none if no tree is left, and you can filter that one again. Its nodes have new ids, so don't carry a NodeId over.
 - **`forest.filter(phrase => …)`** keeps the trees whose phrases all pass.
-- **`forest.filter_by_precedence(levels)`** ranks rules by their labels, from the loosest level to the tightest, and each level is `:left`, `:right` or `:neither`. It handles infix, prefix and postfix operators as yacc does, so with a loose `not`, `a * not b + c` has the one reading `a * not (b + c)`. A rule that isn't listed is never rejected, and where layers such as `Sum -> Sum + Term` have settled which of two operators goes inside the other, their levels aren't compared.
-- **`forest.filter_in_context(top, child_context, keep)`** passes a value of your own down the tree, for a test that depends on what's above a phrase. tests/filters.tests uses it to give each `else` to the nearest `if`.
+- **`forest.filter_by_precedence(levels)`** ranks rules by their labels, from the loosest level to the tightest, and each level is `:left`, `:right` or `:neither`. It handles `E -> E op E`, `E -> op E` and `E -> E op` as yacc does, so with a loose `not`, `a * not b + c` has the one reading `a * not (b + c)`. A rule that isn't listed is never rejected, and where layers such as `Sum -> Sum + Term` have settled which of two operators goes inside the other, their levels aren't compared.
+  - Label the rule that has the operands. In `E -> E Op E`, labels on `Op`'s rules do nothing.
+  - An operand has to be its rule's first or last symbol, even if what's beyond it can be empty.
+  - It goes by the grammar, and not by which other readings there are. So with several nonterminals it can reject a sentence's only reading. NOTES.md has an example.
+- **`forest.filter_in_context(top, child_context, keep)`** passes a value of your own down the tree, for a test that depends on what's above a phrase. tests/filters.tests uses it to give each `else` to the nearest `if`. On a forest with cycles, it never ends if `keep` passes in infinitely many contexts.
 
 ## Speed
 Feeding takes at most cubic time and quadratic memory, and the forest takes at most cubic time and memory, counting a hash lookup as one step. Nothing recurses, so deep nesting is fine. Write a long list with left recursion, which is linear, since right recursion is quadratic. These times are from bench/main.stet:

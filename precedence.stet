@@ -112,7 +112,8 @@ fn Layers.new(grammar: Tables) -> Layers {
   Layers { family: renames.connected_components().labels, renames }
 }
 
-// A rival could be at the operand's end that faces its operator, and isn't of a looser layer.
+// A rival could be at the operand's end that faces its operator, and isn't of a looser layer. A
+// head from another family may be one part of an operator that has several rules, so it counts.
 fn Layers.operand(self, symbol: u32, facing: End, rank: Rank?) -> Operand {
   // An operator with no rank never asks who its rivals are.
   if rank is none { return Operand { rivals: Set<u32>() } }
