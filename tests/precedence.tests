@@ -1,31 +1,12 @@
-import earley { Associativity, BadLevels, Level, Tree }
+import earley { Associativity, BadLevels, Level }
 import random
 import ./compare { parse }
+import ./groupings { grouping, groupings, level }
 import ./notation { forest_of }
 
 // Each operator's label is its own character. ~ and - are prefix operators, and ! is postfix.
 const operators = "+: E -> E+E; *: E -> E*E; ^: E -> E^E; <: E -> E<E; ~: E -> ~E; -: E -> -E; "
   + "!: E -> E!; E -> (E); E -> n"
-
-fn level(associativity: Associativity, labels: Str) -> Level {
-  Level { associativity, labels: labels.char_list().map(label => "{label}") }
-}
-
-// Returns each tree that's kept, with brackets around each phrase of several symbols.
-fn groupings(grammar: Str, input: Str, levels: [Level]) -> List<Text> {
-  kept = forest_of(grammar, input).filter_by_precedence(levels) else return []
-  if kept.count() is :infinite { return ["infinitely many"] }
-  kept.trees().map(tree => grouping(tree, input)).sorted()
-}
-
-fn grouping(tree: Tree, input: Str) -> Text {
-  tree.fold(
-    at => "{input[at..at + 1]}",
-    (_, parts) => {
-      if parts.size == 1 { parts[0] } else { "[{parts.join("")}]" }
-    },
-  )
-}
 
 fn usual_groupings(input: Str) -> Text {
   levels = [
@@ -97,6 +78,11 @@ test "an operator is no rival for an operand that could never hold it" {
 
   sums = "+: E -> E+T; E -> n; T -> ~E; T -> n"
   expect groupings(sums, "n+n+n", [level(:right, "+")]) == ["[[n+n]+n]"]
+}
+
+test "an end of a rule is only an operand if it leads back to the rule's head" {
+  grammar = "~: E -> ~P; E -> n; +: P -> E+E; P -> n"
+  expect groupings(grammar, "~~n+n", [level(:left, "+"), level(:right, "~")]) == ["[~[[~n]+n]]"]
 }
 
 test "a rule that can never be used doesn't make an operand of a symbol" {
