@@ -45,6 +45,27 @@ test "precedence is seen through rules that only rename" {
   expect groupings(grammar, "n+n*n+n", [level(:left, "+"), level(:left, "*")]) == ["[[n+[n*n]]+n]"]
 }
 
+test "an infix operator's operands can have names of their own" {
+  grammar = "+: E -> L+R; *: E -> L*R; E -> n; L -> E; R -> E"
+  levels = [level(:left, "+"), level(:left, "*")]
+  expect groupings(grammar, "n+n*n", levels) == ["[n+[n*n]]"]
+  expect groupings(grammar, "n+n+n", levels) == ["[[n+n]+n]"]
+  expect groupings(grammar, "n+n+n", [level(:neither, "+"), level(:left, "*")]).is_empty()
+}
+
+test "so can a prefix or a postfix operator's, through a chain of names" {
+  grammar = "-: E -> -O; !: E -> T!; +: E -> E+E; E -> n; O -> E; T -> V; V -> E"
+  levels = [level(:left, "+"), level(:right, "-"), level(:left, "!")]
+  expect groupings(grammar, "-n+n!", levels) == ["[[-n]+[n!]]"]
+  expect groupings(grammar, "-n!", levels) == ["[-[n!]]"]
+}
+
+test "an operand's name can have other rules too" {
+  grammar = "+: E -> L+R; *: E -> L*R; E -> n; L -> E; L -> E!; R -> E; R -> -R; R -> m"
+  levels = [level(:left, "+"), level(:left, "*")]
+  expect groupings(grammar, "n+n*n+m", levels) == ["[[n+[n*n]]+m]"]
+}
+
 test "an operator can be a nonterminal, or have several parts" {
   grammar = "-: E -> ME; *: E -> E*E; c: E -> EqE,E; M -> -; E -> n"
   levels = [level(:right, "c"), level(:right, "-"), level(:left, "*")]
