@@ -1,13 +1,14 @@
 // Checks which symbols precedence takes for operands, on random grammars of operators.
 //
 // A slow model judges the trees of plain grammars, whose only rules are operators and atoms.
+// Other ways to write a grammar are compared with the simpler way that they stand for.
 
 import earley { Associativity, Level, Rule }
 import random
 import ./compare { described, parse, walk }
-import ./groupings { level }
+import ./groupings { groupings, level }
 import ./model { Derivation }
-import ./notation { rules_of }
+import ./notation { parser_after, rules_of }
 
 // Its levels have one label each, and so do its operators.
 data Sample { grammar: Text, levels: List<Level> }
@@ -107,5 +108,59 @@ test "in a plain grammar, precedence keeps just the trees that the model does" (
       wanted = walk(parse(sample.grammar, input), 100).filter(tree => judge.keeps(tree))
       expect described(sample.kept(input)) == described(wanted)
     }
+  }
+}
+
+// Returns the same with up to two rules of one symbol, which make layers but no cycle.
+fn Sample.layered(self, edit rng: random.Rng) -> Sample {
+  renames = ["", "; E -> T", "; E -> T; T -> F", "; E -> T; E -> F", "; T -> E", "; F -> T; T -> E"]
+  Sample { ..self, grammar: @grammar + renames[rng.below(renames.size)] }
+}
+
+// Returns a few of the grammar's sentences, of up to nine tokens.
+fn Sample.sentences(self, edit rng: random.Rng) -> Set<Text> {
+  var sentences = Set<Text>()
+  for _ in 0..4 {
+    var parser = parser_after(@grammar, ""), input = ""
+    while input.size < 9 and rng.choice(parser.expected()) is some(any_token) {
+      token = if parser.expected().has('n') and rng.chance(0.5) { 'n' } else { any_token }
+      parser.feed(token)
+      input.push_char(token)
+      if parser.is_complete() { sentences.add(input) }
+    }
+  }
+
+  sentences
+}
+
+// Gives about half of the uses of E, T and F in the rules' bodies a name, or a name for a name.
+fn Sample.with_names(self, edit rng: random.Rng) -> Sample {
+  var grammar = "", is_in_body = false
+  for letter in @grammar.chars {
+    if letter is '>' | ';' { is_in_body = letter == '>' }
+    choices = match letter {
+      'E' if is_in_body => "EEEGHI"
+      'T' if is_in_body => "TTJK"
+      'F' if is_in_body => "FL"
+      else => "{letter}"
+    }
+
+    grammar.push_char(Char(choices[rng.below(choices.size)]))
+  }
+
+  Sample { ..self, grammar: grammar + "; G -> E; H -> E; I -> H; J -> T; K -> J; L -> F" }
+}
+
+fn Sample.check_same_groupings(self, other: Sample, edit rng: random.Rng) {
+  for input in @sentences(edit rng) {
+    expect groupings(other.grammar, input, other.levels) == groupings(@grammar, input, @levels)
+  }
+}
+
+test "naming operands never changes the groupings that are kept" (seed: u32) {
+  var rng = random.new(seed)
+  for _ in 0..3 {
+    sample = plain_sample(edit rng).layered(edit rng)
+    sample.check_same_groupings(sample.with_names(edit rng), edit rng)
   }
 }
