@@ -53,8 +53,15 @@ internal fn operators_of(grammar: Tables, levels: [Level]) -> List<Operator> fai
   grammar.rules.map(rule => {
     // A rule of one symbol only renames it, and has no operator to rank.
     rank = if rule.body.size > 1 { ranks.get(rule.label) } else { none }
-    left = first.recursive_symbol(rule.head, rule.body.first())
-    right = last.recursive_symbol(rule.head, rule.body.last())
+    var left = first.recursive_symbol(rule.head, rule.body.first())
+    var right = last.recursive_symbol(rule.head, rule.body.last())
+
+    // `Right -> E` only leads back at one end, but E is between both of Right's neighbors.
+    if rule.body.size == 1 and not layers.is_layer[rule.head] {
+      left = left else right
+      right = left
+    }
+
     Operator {
       rank,
       head: rule.head,
@@ -104,12 +111,23 @@ fn End.recursive_symbol(self, head: u32, symbol: Symbol?) -> u32? {
 }
 
 // Rules that only rename link nonterminals into a family. After `Sum -> Term`, a Term can stand for
-// a Sum, but not the other way round.
-type Layers { renames: Graph, family: List<u32> }
+// a Sum, but not the other way round. One with an infix rule of its own, such as
+// `Sum -> Sum + Term`, is a layer. Any other is just a name for what it's renamed to.
+type Layers { renames: Graph, family: List<u32>, is_layer: List<Bool> }
 
 fn Layers.new(grammar: Tables) -> Layers {
   renames = graph_of(grammar, rule => if rule.body is [only] { only } else { none })
-  Layers { family: renames.connected_components().labels, renames }
+  family = renames.connected_components().labels
+  is_layer = grammar.nonterminals.map(head => {
+    head.first_slots.any(slot => {
+      rule = grammar.rules[grammar.slots[slot].rule]
+      rule.body is [:nonterminal(first), .., :nonterminal(last)]
+        and family[first] == family[rule.head]
+        and family[last] == family[rule.head]
+    })
+  })
+
+  Layers { renames, family, is_layer }
 }
 
 // A rival could be at the operand's end that faces its operator, and isn't of a looser layer. A

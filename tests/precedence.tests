@@ -93,6 +93,11 @@ test "nor do they if the innermost layer has an operator that leads back to the 
   expect groupings(grammar, "n+n+n", [level(:right, "~+*")]) == ["[[n+n]+n]"]
 }
 
+test "a layer with an infix rule of its own isn't a name for the next layer" {
+  grammar = "+: E -> E+T; E -> T; *: T -> T*F; T -> F; ~: F -> ~E; F -> n"
+  expect groupings(grammar, "~n*n", [level(:left, "*"), level(:right, "~")]).size == 2
+}
+
 test "an operator is no rival for an operand that could never hold it" {
   assignments = "=: E -> V=E; +: E -> E+E; E -> n; V -> n; V -> E.n"
   expect groupings(assignments, "n+n=n", [level(:right, "="), level(:left, "+")]) == ["[n+[n=n]]"]
