@@ -29,6 +29,40 @@ pub fn Forest.filter_in_context<Context: Key + Copy + Owned, E>(
 ) -> Forest? fails E {
   claim if succeeds and result is some(kept) { kept.is_part_of(self) }
 
+  @filter_alternatives(
+    top,
+    _ => false,
+    (context, id, alternative) => {
+      node = @node(id)
+      if node.kind is :nonterminal and not keep(context, @phrase(id, alternative)) { return none }
+
+      // A token has no phrase to test, so one copy of it serves every context.
+      has_phrase = alternative.last is some(child) and @node(child).kind is :nonterminal
+      last = if has_phrase {
+        child_context(context, @last_place(node, alternative.rule))
+      } else {
+        top
+      }
+
+      Children { prefix: context, last }
+    },
+  )
+}
+
+// The contexts of an alternative's two children.
+data Children<Context: Owned> { prefix: Context, last: Context }
+
+// Keeps the trees in which `judge` gives contexts for the children of every alternative. A node's
+// alternatives of one rule only differ in where they split its tokens, so unless that matters for
+// the rule, `judge` is only asked about the first.
+fn Forest.filter_alternatives<Context: Key + Copy + Owned, E>(
+  self,
+  top: Context,
+  split_matters: fn(u32) -> Bool,
+  judge: fn(Context, NodeId, Alternative) -> Children<Context>? fails E,
+) -> Forest? fails E {
+  claim if succeeds and result is some(kept) { kept.is_part_of(self) }
+
   var builder = Builder.new((@root(), top))
   while builder.next_key() is some((id, context)) {
     invariant builder.root().0 == @root(), builder.ways.size == 0
@@ -39,25 +73,24 @@ pub fn Forest.filter_in_context<Context: Key + Copy + Owned, E>(
     spec before = builder
     node = @node(id)
 
-    // The alternatives of one rule are together, so the closures are asked once for each rule.
-    var asked: u32? = none, is_kept = true, inner = copy top
+    var settled: u32? = none, verdict: Children<Context>? = none
     for done, alternative in @alternatives(id) {
       invariant builder.is_at_same_node(before)
       invariant is_selection(originals(builder.ways, key => key.0), @layout.row(Int(id))[..done])
 
       proof is_new_alternative(@layout, Int(id), done)
       Alternative { rule, prefix, last } = alternative
-      if rule != asked {
-        asked = rule
-        is_kept = node.kind is not :nonterminal or keep(context, @phrase(id, alternative))
-
-        // A token has no phrase to test, so one copy of it serves every context.
-        has_phrase = is_kept and last is some(child) and @node(child).kind is :nonterminal
-        inner = if has_phrase { child_context(context, @last_place(node, rule)) } else { top }
+      if rule != settled {
+        verdict = judge(context, id, alternative)
+        if not split_matters(rule) { settled = rule }
       }
 
-      if is_kept {
-        builder.add(rule, prefix.map(child => (child, context)), last.map(child => (child, inner)))
+      if verdict is some(inner) {
+        builder.add(
+          rule,
+          prefix.map(child => (child, inner.prefix)),
+          last.map(child => (child, inner.last)),
+        )
       }
     }
 
