@@ -8,7 +8,8 @@ pub fn level(associativity: Associativity, labels: Str) -> Level {
   Level { associativity, labels: labels.char_list().map(label => "{label}") }
 }
 
-// Returns each tree that's kept, with brackets around each phrase of several symbols.
+// Returns each tree that's kept, with brackets around each phrase that has several parts. A
+// part that covers no tokens doesn't count.
 pub fn groupings(grammar: Str, input: Str, levels: [Level]) -> List<Text> {
   kept = forest_of(grammar, input).filter_by_precedence(levels) else return []
   if kept.count() is :infinite { return ["infinitely many"] }
@@ -19,7 +20,7 @@ pub fn grouping(tree: Tree, input: Str) -> Text {
   tree.fold(
     at => "{input[at..at + 1]}",
     (_, parts) => {
-      if parts.size == 1 { parts[0] } else { "[{parts.join("")}]" }
+      if parts.count(part => not part.is_empty()) > 1 { "[{parts.join("")}]" } else { parts.join("") }
     },
   )
 }

@@ -123,9 +123,63 @@ test "ranking a rule of one symbol does nothing" {
   }
 }
 
-test "a nullable symbol at a rule's end hides the recursion behind it" {
+test "precedence looks past an optional symbol, unless it's there" {
+  grammar = "&: E -> E&E; l: E -> ElES; +: E -> E+E; E -> n; S -> es; S ->"
+  levels = [level(:left, "&"), level(:left, "l"), level(:left, "+")]
+  expect "{forest_of(grammar, "n+nln+n&n").count()}" == "14"
+  expect groupings(grammar, "n+nln+n&n", levels) == ["[[[n+n]l[n+n]]&n]"]
+  expect groupings(grammar, "nln&n", levels) == ["[[nln]&n]"]
+  expect groupings(grammar, "nlnes+n", levels) == ["[[nln[es]]+n]"]
+}
+
+test "an optional clause can end with an operand of its own" {
+  levels = [level(:right, "i"), level(:left, "+")]
+  grammar = "i: E -> iEtEL; +: E -> E+E; E -> n; i: L -> eE; L ->"
+  expect groupings(grammar, "intn+n", levels) == ["[int[n+n]]"]
+  expect groupings(grammar, "intnen+n", levels) == ["[intn[e[n+n]]]"]
+
+  // The clause can be repeated, and its operand can be empty.
+  for more in ["; i: L -> LeE", "; E ->"] {
+    expect groupings(grammar + more, "intn+n", levels) == ["[int[n+n]]"]
+  }
+}
+
+test "an optional symbol can come first" {
+  grammar = "+: E -> TE+E; *: E -> E*E; E -> n; T -> @; T ->"
   levels = [level(:left, "+"), level(:left, "*")]
-  expect groupings("+: E -> E+EN; *: E -> E*E; E -> n; N ->", "n+n*n", levels).size == 2
+  expect groupings(grammar, "n*n+n", levels) == ["[[n*n]+n]"]
+  expect groupings(grammar, "n*@n+n", levels) == ["[n*[@n+n]]"]
+}
+
+test "an optional symbol can be in a rule that isn't ranked" {
+  grammar = "E -> SN; *: E -> E*E; E -> n; +: S -> E+E; N -> '; N ->"
+  levels = [level(:left, "+"), level(:left, "*")]
+  expect groupings(grammar, "n+n*n", levels) == ["[n+[n*n]]"]
+  expect groupings(grammar, "n+n'*n", levels) == ["[[[n+n]']*n]"]
+}
+
+test "there can be any number of optional symbols" {
+  (tags, notes) = ("T".repeat(40), "N".repeat(40))
+  grammar = "+: E -> {tags}E+E{notes}; *: E -> E*E; E -> n; T -> @; T ->; N ->"
+  expect groupings(grammar, "n*n+n*n", [level(:left, "+"), level(:left, "*")]) == ["[[n*n]+[n*n]]"]
+}
+
+test "an operand that can be empty stays an operand" {
+  grammar = each(
+    "+: E -> E+E; *: E -> E*E; E -> n; E ->",
+    "+: E -> L+R; *: E -> L*R; E -> n; E ->; L -> E; R -> E",
+    "+: E -> L+L; *: E -> L*L; E -> n; L -> E; L ->",
+    "+: E -> EPE; *: E -> EME; E -> n; E ->; P -> +; M -> *",
+    "+: E -> TE+EN; *: E -> TE*EN; E -> n; E ->; T ->; N ->",
+    "+: E -> L+R; *: E -> L*R; E -> n; E ->; L -> EN; R -> NE; N ->",
+  )
+
+  expect groupings(grammar, "n*+n", [level(:left, "+"), level(:left, "*")]) == ["[[n*]+n]"]
+}
+
+test "an operand that can be empty isn't looked past, even to another operand" {
+  grammar = "~: E -> ~EE; +: E -> E+E; E -> n; E ->"
+  expect groupings(grammar, "~n+n", [level(:left, "+"), level(:right, "~")]).has("[~[n+n]]")
 }
 
 test "levels can be applied to a forest with cycles" {
