@@ -117,13 +117,17 @@ fn Sample.layered(self, edit rng: random.Rng) -> Sample {
   Sample { ..self, grammar: @grammar + renames[rng.below(renames.size)] }
 }
 
+// Atoms and operators are the likeliest tokens, since they make a sentence ambiguous.
+fn weighted(token: Char) -> List<Char> {
+  List.filled(if token == 'n' { 16 } else if token is 'a'..='d' { 1 } else { 6 }, token)
+}
+
 // Returns a few of the grammar's sentences, of up to nine tokens.
 fn Sample.sentences(self, edit rng: random.Rng) -> Set<Text> {
   var sentences = Set<Text>()
   for _ in 0..4 {
     var parser = parser_after(@grammar, ""), input = ""
-    while input.size < 9 and rng.choice(parser.expected()) is some(any_token) {
-      token = if parser.expected().has('n') and rng.chance(0.5) { 'n' } else { any_token }
+    while input.size < 9 and rng.choice(parser.expected().flat_map(weighted)) is some(token) {
       parser.feed(token)
       input.push_char(token)
       if parser.is_complete() { sentences.add(input) }
@@ -151,16 +155,79 @@ fn Sample.with_names(self, edit rng: random.Rng) -> Sample {
   Sample { ..self, grammar: grammar + "; G -> E; H -> E; I -> H; J -> T; K -> J; L -> F" }
 }
 
-fn Sample.check_same_groupings(self, other: Sample, edit rng: random.Rng) {
-  for input in @sentences(edit rng) {
-    expect groupings(other.grammar, input, other.levels) == groupings(@grammar, input, @levels)
-  }
-}
+fn Sample.groupings_of(self, input: Str) -> List<Text> { groupings(@grammar, input, @levels) }
 
 test "naming operands never changes the groupings that are kept" (seed: u32) {
   var rng = random.new(seed)
   for _ in 0..3 {
     sample = plain_sample(edit rng).layered(edit rng)
-    sample.check_same_groupings(sample.with_names(edit rng), edit rng)
+    named = sample.with_names(edit rng)
+    for input in sample.sentences(edit rng) {
+      expect named.groupings_of(input) == sample.groupings_of(input)
+    }
+  }
+}
+
+// A, B, C and D can be empty, and are otherwise the same as W, X, Y and Z. B is a list, and C and D
+// are clauses with an operand of their own, which share an operator's rank.
+const optional_rules = "; A ->; A -> a; W -> a; B ->; B -> Bb; X -> b; X -> Xb"
+  + "; C ->; +: C -> cE; +: Y -> cE; D ->; *: D -> Ed; *: Z -> Ed"
+
+// Returns none, one or two of these optional symbols.
+fn some_of(edit rng: random.Rng, symbols: Str) -> Text {
+  List
+    .filled_by([0, 0, 0, 1, 1, 2][rng.below(6)], _ => {
+      "{Char(symbols[rng.below(symbols.size)])}"
+    })
+    .join("")
+}
+
+// Returns the body with and without each optional symbol.
+fn written_out(body: Str) -> List<Text> {
+  if body.is_empty() { return [""] }
+  rests = written_out(body[1..])
+  at = "ABCD".find(body[0]) else return rests.map(rest => body[..1] + rest)
+  rests + rests.map(rest => "WXYZ"[at..at + 1] + rest)
+}
+
+// Puts optional symbols at the ends of the rules, and ranks some of those that had one symbol.
+// Returns that, and the same with its rules written out.
+fn Sample.with_optional_symbols(self, edit rng: random.Rng) -> (Sample, Sample) {
+  var short = List<Text>(), long = List<Text>()
+  for rule in @grammar.split(';') {
+    (head, rest) = rule.cut_text("->")
+    core = (rest else panic("a rule has an arrow")).trim()
+    if core is "n" | "" {
+      short.push(rule)
+      long.push(rule)
+      continue
+    }
+
+    label = if core.size == 1 and rng.chance(0.3) { "+:" } else { "" }
+    body = some_of(edit rng, "AABD") + core + some_of(edit rng, "AABC")
+    short.push("{label}{head}-> {body}")
+    long.append(written_out(body).map(each => "{label}{head}-> {each}"))
+  }
+
+  (
+    Sample { ..self, grammar: short.join(";") + optional_rules },
+    Sample { ..self, grammar: long.join(";") + optional_rules },
+  )
+}
+
+// Returns any of the grammars above, in which E can sometimes be empty.
+fn mixed_sample(edit rng: random.Rng) -> Sample {
+  var sample = plain_sample(edit rng).layered(edit rng)
+  if rng.chance(0.3) { sample = sample.with_names(edit rng) }
+  if rng.chance(0.2) { sample.grammar.add("; E ->") }
+  sample
+}
+
+test "optional symbols keep the groupings that the rules would if written out" (seed: u32) {
+  var rng = random.new(seed)
+  (short, long) = mixed_sample(edit rng).with_optional_symbols(edit rng)
+  for input in long.sentences(edit rng) {
+    // Two optional symbols that are alike can give one grouping in two ways.
+    expect Set.of(short.groupings_of(input)) == Set.of(long.groupings_of(input))
   }
 }
