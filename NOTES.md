@@ -1,8 +1,8 @@
 # Notes
 
 ## Open questions about the spec
-- **Is a layer a name for the next one?** Not if it has an infix rule of its own, since such grammars are to keep their answers. So with `E -> E + T | T`, `T -> T * F | F`, `F -> ~ E | n` and a `~` tighter than `*`, `~n*n` still keeps both readings. Dropping `is_layer` from precedence.stet would leave just `(~n)*n`.
-- **Should precedence see past an optional symbol at a rule's end?** It doesn't, so with `E -> E + E Note` and a Note that can be empty, `n+n*n` keeps both readings. Seeing past it needs the filter to know which children are empty in each tree.
+- **Is a layer a name for the next one?** Not if it has a rule such as `Sum -> Sum + Term`, since such grammars are to keep their answers. So with `E -> E + T | T`, `T -> T * F | F`, `F -> ~ E | n` and a `~` tighter than `*`, `~n*n` still keeps both readings. Dropping `is_layer` from precedence.stet would leave just `(~n)*n`.
+- **With `Value -> E | ε`, is Value in `E -> return Value` optional, or an operand that can be empty?** It's taken for an operand, as it was before, since it has the same shape as E with `E -> Sum | ε` and `Sum -> E + E`. So a loose `return` rejects `(return) + n`, which writing the rule twice would keep.
 - **Should `E -> E Op E` take its rank from the `Op` rule that's used?** It doesn't, and ranking those rules silently does nothing. It could take their rank, or fail with `BadLevels` for a label that can have no effect.
 
 ## What must always hold
@@ -13,7 +13,7 @@
 5. A filter removes the derivations that it rejects, keeps the rest, and never adds or repeats one.
 6. Parsing and building the forest take at most cubic time in the number of tokens.
 7. Precedence only removes trees, and whether it keeps one never depends on what other trees the forest has. It takes at most cubic time too.
-8. Naming an operand never changes which groupings precedence keeps.
+8. Naming an operand, or making a symbol optional instead of writing its rule twice, never changes which groupings precedence keeps.
 
 ## Other rules that a user would notice
 - A rule that's given twice, with the same label, is one rule. With different labels they're two, as two senses of a word would be.
@@ -24,8 +24,10 @@
 - If `feed_all` meets a token that's refused, the tokens before it stay accepted.
 - Trees come in the same order on every run, but that order isn't by size or by rule.
 - A tree names a repeated rule by its first position.
-- Precedence only applies at an end of a rule where the rule is recursive, directly or through other rules' symbols at that same end. So ranking a rule of one symbol, or one that isn't recursive at either end, does nothing. Rules that can never be finished don't count. A nullable symbol at the end hides the recursion behind it.
-- A rule of one symbol that's recursive at either end names an operand, and precedence sees through it on both sides, even if its head has other rules. But if one of those is infix, between two symbols that rules of one symbol link with the head, the head is a layer. Then precedence only sees through the rule at an end where it's recursive.
+- An end of a rule is an operand only if it leads back to the rule's head: directly, or through other rules' symbols at that same end, past any that can be empty. Precedence only applies to operands. Rules that can never be finished don't count.
+- In each tree, precedence looks past the optional symbols at either end of a rule that cover no tokens there, ranked rule or not. One that's present hides what's behind it. Where just one symbol is left, the phrase only renames it, and has no rank.
+- A symbol that can be empty is optional, unless it's an operand. It's one if it can be a phrase of its rule's head and nothing more, or if it's the innermost symbol at its end that leads back, and can have an operator at its other end to compete for it. So in `if E then E Else`, Else is optional and E isn't.
+- A rule of one symbol that leads back at either end names an operand, and precedence sees through it on both sides, even if its head has other rules. But a head is a layer if one of its rules has the head, or a name for it, at one end, and at the other a symbol that rules of one symbol link with it. Precedence only sees through a layer's rule of one symbol at an end where that leads back.
 - Precedence only rejects a phrase for a neighboring operator that could be its operand instead. One can't if a left operand can't end with its head, or a right operand can't begin with it. Nor can it if rules of one symbol link its head with the operand but don't lead from the operand to the head, as `Sum -> Term` doesn't lead from Term to Sum.
 - Precedence may reject a sentence's only reading, since it judges each tree by itself. With layers for sums and products, `Factor -> ~ Sum`, `Sum -> Sum !` and a `~` looser than `*`, it rejects `~n!*n`, which can only be `(~(n!))*n`.
 - A level with a label that no rule has, or a label that's listed twice, fails with `BadLevels`.

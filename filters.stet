@@ -110,11 +110,23 @@ fn Forest.filter_alternatives<Context: Key + Copy + Owned, E>(
 pub fn Forest.filter_by_precedence(self, levels: [Level]) -> Forest? fails BadLevels {
   claim if succeeds and result is some(kept) { kept.is_part_of(self) }
 
-  operators = precedence.operators_of(@tables, levels)
-  @filter_in_context(
-    Neighbors.new(),
-    (neighbors, place) => operators[place.rule].neighbors_of(place, neighbors),
-    (neighbors, phrase) => operators[phrase.rule].fits(neighbors),
+  forms = precedence.forms_of(@tables, levels)
+  top = precedence.Context.new()
+  @filter_alternatives(
+    top,
+    rule => forms[rule].has_optional_end(),
+    (context, id, alternative) => {
+      last = alternative.last else return Children { prefix: top, last: top }
+      (node, symbol) = (@node(id), @node(last))
+      child = Child {
+        position: @last_place(node, alternative.rule).position,
+        is_empty: symbol.start == symbol.end,
+        is_at_start: symbol.start == node.start,
+      }
+
+      (prefix, inner) = try forms[alternative.rule].judge(child, context)
+      Children { prefix, last: inner }
+    },
   )
 }
 

@@ -12,7 +12,7 @@ import graph { Graph }
 import ./horn
 import ./language { Derivation }
 import ./numbering { has_no_repeats, number_of }
-import ./precedence { BadLevels, Level, Neighbors }
+import ./precedence { BadLevels, Child, Level }
 import ./tables { Tables }
 import ./tree { Tree }
 

@@ -3,12 +3,14 @@
 // Comparing a rule with its parent isn't enough. If `not` is looser than `+` and `*`, that would
 // leave both `a * not (b + c)` and `(a * not b) + c`. So each phrase is compared with the operators
 // that stand on either side of it, however far up the tree they are.
+//
+// A rule with optional symbols at its ends stands for several operators. Each phrase is judged as
+// the one that's left when those that cover no tokens are struck out.
 
 part proofs/precedence
 
-import graph { Graph }
-import ./forest { Place }
-import ./tables { Rule, Symbol, Tables }
+import graph { Components, Graph }
+import ./tables { Nonterminal, Rule, Symbol, Tables }
 
 // With `neither`, two operators of the level can't be chained, as in `a < b < c`.
 pub type Associativity = left | right | neither
@@ -35,39 +37,43 @@ internal type Operator { rank: Rank?, head: u32, left: Operand?, right: Operand?
 
 // A neighbor only competes for an operand if the grammar would let its whole phrase be there
 // instead. `rivals` has the heads of such phrases.
-data Operand { rivals: Set<u32> }
+data Operand { rivals: Frozen<Set<u32>> }
 
 // A ranked operator whose operand begins or ends where a phrase does.
 data Neighbor { rank: Rank, head: u32 }
 internal type Neighbors { left: Neighbor?, right: Neighbor? }
 
-internal fn Neighbors.new() -> Neighbors { Neighbors { left: none, right: none } }
+fn Neighbors.new() -> Neighbors { Neighbors { left: none, right: none } }
 
-// Returns an Operator for each of the grammar's rules. Later levels bind more tightly.
-internal fn operators_of(grammar: Tables, levels: [Level]) -> List<Operator> fails BadLevels {
+// Where a child stands among its operator's symbols.
+internal data Place { is_first: Bool, is_last: Bool }
+
+// The operators that one rule stands for. The symbols outside its core are optional.
+internal type Forms { rank: Rank?, head: u32, is_in_layer: Bool, core: Core, roles: List<Role> }
+
+// The operand that one of a rule's symbols is when it comes first, and when it comes last.
+data Role { left: Operand?, right: Operand? }
+
+// Returns the forms of each of the grammar's rules. Later levels bind more tightly.
+internal fn forms_of(grammar: Tables, levels: [Level]) -> List<Forms> fails BadLevels {
   ranks = ranks_of(grammar, levels)
-  first = End.new(grammar, rule => rule.body.first())
-  last = End.new(grammar, rule => rule.body.last())
+  (first, last) = (End.new(grammar, :first), End.new(grammar, :last))
   layers = Layers.new(grammar)
+  is_layer = grammar.nonterminals.map(head => layers.is_layer(grammar, head))
 
   grammar.rules.map(rule => {
-    // A rule of one symbol only renames it, and has no operator to rank.
-    rank = if rule.body.size > 1 { ranks.get(rule.label) } else { none }
-    var left = first.recursive_symbol(rule.head, rule.body.first())
-    var right = last.recursive_symbol(rule.head, rule.body.last())
+    rank = ranks.get(rule.label)
+    core = Core.new(rule, at => is_optional(grammar, rule, at, first, last, layers))
+    roles = List.filled_by(rule.body.size, at => {
+      left = first.recursive_symbol(rule, core, at)
+      right = last.recursive_symbol(rule, core, at)
+      Role {
+        left: left.map(symbol => layers.operand(symbol, last, rank)),
+        right: right.map(symbol => layers.operand(symbol, first, rank)),
+      }
+    })
 
-    // `Right -> E` only leads back at one end, but E is between both of Right's neighbors.
-    if rule.body.size == 1 and not layers.is_layer[rule.head] {
-      left = left else right
-      right = left
-    }
-
-    Operator {
-      rank,
-      head: rule.head,
-      left: left.map(symbol => layers.operand(symbol, last, rank)),
-      right: right.map(symbol => layers.operand(symbol, first, rank)),
-    }
+    Forms { rank, head: rule.head, is_in_layer: is_layer[rule.head], core, roles }
   })
 }
 
@@ -85,65 +91,196 @@ fn ranks_of(grammar: Tables, levels: [Level]) -> Map<Text, Rank> fails BadLevels
   ranks
 }
 
-// Has an edge from each rule's head to the symbol that's picked from it, if that's a nonterminal.
-// Like the parser, it leaves out the rules that can never be finished.
-fn graph_of(grammar: Tables, pick: fn(Rule) -> Symbol?) -> Graph {
+// The positions of a rule's first and last symbols that can't be left out. If they all can, `first`
+// is past the rule's end, and `last` is before its start.
+data Core { first: Int, last: Int }
+
+type Side = first | last
+
+fn Core.new(rule: Rule, can_leave_out: fn(Size) -> Bool) -> Core {
+  var first = 0, last = rule.body.size - 1
+  while first < rule.body.size and can_leave_out(first) { first += 1 }
+  while last >= 0 and can_leave_out(last) { last -= 1 }
+  Core { first, last }
+}
+
+// Leaves out whatever can be empty, even an operand.
+fn Core.smallest(grammar: Tables, rule: Rule) -> Core {
+  Core.new(rule, at => is_nullable(grammar, rule.body[at]))
+}
+
+fn Core.can_be_at(self, side: Side, at: Int) -> Bool {
+  if side == :first { at <= @first } else { at >= @last }
+}
+
+fn Core.can_be_alone(self, at: Int) -> Bool { @last <= at <= @first }
+
+fn is_nullable(grammar: Tables, symbol: Symbol) -> Bool {
+  symbol is :nonterminal(number) and grammar.nonterminals[number].is_nullable
+}
+
+// A symbol that can be empty is optional, unless it's an operand.
+fn is_optional(
+  grammar: Tables,
+  rule: Rule,
+  at: Size,
+  first: End,
+  last: End,
+  layers: Layers,
+) -> Bool {
+  symbol = rule.body[at]
+  if not is_nullable(grammar, symbol) or layers.can_be(symbol, rule.head) { return false }
+
+  // In `if E then E Else`, both Else and the E behind it lead back, and only E is the operand. Nor
+  // is Else one with nothing behind it, since no operator could compete for it.
+  core = Core.smallest(grammar, rule)
+  not (first.innermost_operand(rule, core) == at and last.has_operator(symbol))
+    and not (last.innermost_operand(rule, core) == at and first.has_operator(symbol))
+}
+
+// Has an edge from each rule's head to the nonterminals at the positions that are picked. Like the
+// parser, it leaves out the rules that can never be finished.
+fn graph_of(grammar: Tables, pick: fn(Core, Int) -> Bool) -> Graph {
   Graph.of(grammar.nonterminals, (edit edges, head) => {
     for slot in head.first_slots {
       rule = grammar.rules[grammar.slots[slot].rule]
-      if pick(rule) is some(:nonterminal(target)) { edges.add(target) }
+      core = Core.smallest(grammar, rule)
+      for at, symbol in rule.body {
+        if pick(core, at) and symbol is :nonterminal(target) { edges.add(target) }
+      }
     }
   })
 }
 
-// Says which nonterminals each one can have at one of its ends.
-type End { steps: Graph, component: List<u32> }
+// Says which nonterminals each one can have at one of its ends, past any that are empty.
+type End { side: Side, steps: Graph, components: Components }
 
-fn End.new(grammar: Tables, symbol_at_end: fn(Rule) -> Symbol?) -> End {
-  steps = graph_of(grammar, symbol_at_end)
-  End { component: steps.strongly_connected_components().labels, steps }
+fn End.new(grammar: Tables, side: Side) -> End {
+  steps = graph_of(grammar, (core, at) => core.can_be_at(side, at))
+  End { side, components: steps.strongly_connected_components(), steps }
 }
 
-// Returns the symbol at this end of a rule, if it leads back to the rule's head.
-fn End.recursive_symbol(self, head: u32, symbol: Symbol?) -> u32? {
-  :nonterminal(number) = try symbol else return none
-  if @component[number] == @component[head] { number } else { none }
+// Returns the symbol at this position, if it can be at this end and leads back to the rule's head.
+fn End.recursive_symbol(self, rule: Rule, core: Core, at: Size) -> u32? {
+  if not core.can_be_at(@side, at) { return none }
+  :nonterminal(number) = rule.body[at] else return none
+  if @components.labels[number] == @components.labels[rule.head] { number } else { none }
 }
 
-// Rules that only rename link nonterminals into a family. After `Sum -> Term`, a Term can stand for
-// a Sum, but not the other way round. One with an infix rule of its own, such as
-// `Sum -> Sum + Term`, is a layer. Any other is just a name for what it's renamed to.
-type Layers { renames: Graph, family: List<u32>, is_layer: List<Bool> }
+// Returns the position of the recursive symbol that's furthest from this end.
+fn End.innermost_operand(self, rule: Rule, core: Core) -> Int? {
+  is_recursive = List.filled_by(rule.body.size, at => @recursive_symbol(rule, core, at) is not none)
+  if @side == :first { is_recursive.find_last_where(each => each) } else { is_recursive.find(true) }
+}
+
+// Says whether the symbol can have a phrase at this end that has an operand there.
+fn End.has_operator(self, symbol: Symbol) -> Bool {
+  :nonterminal(number) = symbol else return false
+
+  // allow(slow-guard): the list that's checked has one item
+  @steps.reachable([number]).any(head => @steps.is_on_cycle(@components, head))
+}
+
+// Rules that only rename, or do when the rest is empty, link nonterminals into a family. After
+// `Sum -> Term`, a Term can stand for a Sum, but not the other way round.
+type Layers { renames: Graph, family: List<u32> }
 
 fn Layers.new(grammar: Tables) -> Layers {
-  renames = graph_of(grammar, rule => if rule.body is [only] { only } else { none })
-  family = renames.connected_components().labels
-  is_layer = grammar.nonterminals.map(head => {
-    head.first_slots.any(slot => {
-      rule = grammar.rules[grammar.slots[slot].rule]
-      rule.body is [:nonterminal(first), .., :nonterminal(last)]
-        and family[first] == family[rule.head]
-        and family[last] == family[rule.head]
-    })
-  })
+  renames = graph_of(grammar, (core, at) => core.can_be_alone(at))
+  Layers { family: renames.connected_components().labels, renames }
+}
 
-  Layers { renames, family, is_layer }
+fn Layers.is_in_family(self, symbol: Symbol, head: u32) -> Bool {
+  symbol is :nonterminal(number) and @family[number] == @family[head]
+}
+
+// Says whether the symbol can be a phrase of this head, and nothing more.
+fn Layers.can_be(self, symbol: Symbol, head: u32) -> Bool {
+  :nonterminal(number) = symbol else return false
+  if number == head { return true }
+
+  // allow(slow-guard): the list that's checked has one item
+  @is_in_family(symbol, head) and @renames.reached([number])[head]
+}
+
+// A layer has a rule such as `Sum -> Sum + Term`, with itself at one end and one of its family at
+// the other. Any other nonterminal is just a name for what it's renamed to.
+fn Layers.is_layer(self, grammar: Tables, nonterminal: Nonterminal) -> Bool {
+  nonterminal.first_slots.any(slot => {
+    rule = grammar.rules[grammar.slots[slot].rule]
+    @is_infix(rule, Core.smallest(grammar, rule))
+  })
+}
+
+fn Layers.is_infix(self, rule: Rule, core: Core) -> Bool {
+  for last, right in rule.body {
+    if not (core.can_be_at(:last, last) and @is_in_family(right, rule.head)) { continue }
+    for first, left in rule.body[..last] {
+      if not (core.can_be_at(:first, first) and @is_in_family(left, rule.head)) { continue }
+      if @can_be(left, rule.head) or @can_be(right, rule.head) { return true }
+    }
+  }
+
+  false
 }
 
 // A rival could be at the operand's end that faces its operator, and isn't of a looser layer. A
 // head from another family may be one part of an operator that has several rules, so it counts.
 fn Layers.operand(self, symbol: u32, facing: End, rank: Rank?) -> Operand {
   // An operator with no rank never asks who its rivals are.
-  if rank is none { return Operand { rivals: Set<u32>() } }
+  if rank is none { return Operand { rivals: Frozen.of(Set<u32>()) } }
 
   // allow(slow-guard): the list that's checked has one item
   (at_end, can_stand_for) = (facing.steps.reachable([symbol]), @renames.reached([symbol]))
   rivals = at_end.filter(head => can_stand_for[head] or @family[head] != @family[symbol])
-  Operand { rivals: Set.of(rivals) }
+  Operand { rivals: Frozen.of(Set.of(rivals)) }
+}
+
+// Returns the operator that's left when just the symbols from `first` to `last` are there.
+fn Forms.written_out(self, first: Size, last: Size) -> Operator {
+  (left, right) = (@roles[first].left, @roles[last].right)
+  if first < last { return Operator { rank: @rank, head: @head, left, right } }
+
+  // A rule of one symbol only renames it, and has no operator to rank.
+  if @is_in_layer { return Operator { rank: none, head: @head, left, right } }
+
+  // `Right -> E` only leads back at one end, but E is between both of Right's neighbors.
+  Operator { rank: none, head: @head, left: left else right, right: left else right }
+}
+
+// What a node of the forest has to know of the tree above it. A phrase's symbols are met from right
+// to left, and `last` is the position of the first one that wasn't struck out.
+internal type Context { neighbors: Neighbors, last: u32? }
+
+internal fn Context.new() -> Context { Context { neighbors: Neighbors.new(), last: none } }
+
+// One of a phrase's children. `is_at_start` says that those before it cover no tokens.
+internal data Child { position: Size, is_empty: Bool, is_at_start: Bool }
+
+internal fn Forms.has_optional_end(self) -> Bool { @core.first > 0 or @core.last < @roles.size - 1 }
+
+// Returns the contexts of the symbols before this child and of the child itself, or none if the
+// phrase turns out not to fit between its neighbors.
+internal fn Forms.judge(self, child: Child, context: Context) -> (Context, Context)? {
+  is_in_core = @core.first <= child.position <= @core.last
+  if child.is_empty and not is_in_core { return (context, Context.new()) }
+
+  Context { neighbors, last: found } = context
+  is_first = child.is_at_start and @core.can_be_at(:first, child.position)
+  place = Place { is_first, is_last: found is none }
+  last = found else u32(child.position)
+  operator = @written_out(if is_first { child.position } else { 0 }, last)
+
+  // It's judged as soon as both ends are known. Until then, its left end makes no difference here.
+  is_known = if @core.first > 0 { place.is_first } else { place.is_last }
+  if is_known and not operator.fits(neighbors) { return none }
+
+  inner = Context { neighbors: operator.neighbors_of(place, neighbors), last: none }
+  (Context { neighbors, last }, inner)
 }
 
 // Says whether this operator wins its operands from the neighbors that compete for them.
-internal fn Operator.fits(self, neighbors: Neighbors) -> Bool {
+fn Operator.fits(self, neighbors: Neighbors) -> Bool {
   own = @rank else return true
   if rival(@left, neighbors.left) is some(other) and winner(other, own) != :right { return false }
   not (rival(@right, neighbors.right) is some(other) and winner(own, other) != :left)
@@ -162,18 +299,17 @@ fn winner(left: Rank, right: Rank) -> Associativity {
 }
 
 // Returns the neighbors of one of this operator's children, given its own.
-internal fn Operator.neighbors_of(self, child: Place, own: Neighbors) -> Neighbors {
-  is_first = child.position == 0
+fn Operator.neighbors_of(self, child: Place, own: Neighbors) -> Neighbors {
   itself = @rank.map(rank => Neighbor { rank, head: @head })
   var neighbors = Neighbors.new()
-  if is_first and @left is not none {
+  if child.is_first and @left is not none {
     neighbors.left = own.left
     if not child.is_last { neighbors.right = itself }
   }
 
   if child.is_last and @right is not none {
     neighbors.right = own.right
-    if not is_first { neighbors.left = itself }
+    if not child.is_first { neighbors.left = itself }
   }
 
   neighbors
@@ -183,7 +319,7 @@ internal fn Operator.neighbors_of(self, child: Place, own: Neighbors) -> Neighbo
 // that their associativity names. So both are never kept, and both are lost only under `neither`.
 pub proof fn one_grouping_is_kept(x: Operator, y: Operator, first: Place, last: Place) {
   require x.can_hold(y), y.can_hold(x)
-  require first.position == 0, not first.is_last, last.position > 0, last.is_last
+  require first.is_first, not first.is_last, not last.is_first, last.is_last
 
   spec x_inside = x.fits(y.neighbors_of(first, Neighbors.new()))
   spec y_inside = y.fits(x.neighbors_of(last, Neighbors.new()))

@@ -62,7 +62,7 @@ pub proof fn proper_groupings_are_kept(
   last: Place,
 ) {
   require grouping.is_ranked_by(levels), pattern.can_hold(pattern)
-  require first.position == 0, not first.is_last, last.position > 0, last.is_last
+  require first.is_first, not first.is_last, not last.is_first, last.is_last
   claim grouping.is_kept(pattern, Neighbors.new(), first, last) == grouping.is_proper()
 
   kept_between(grouping, pattern, Neighbors.new(), levels, first, last)
@@ -78,7 +78,7 @@ proof fn kept_between(
   last: Place,
 ) {
   require grouping.is_ranked_by(levels), pattern.can_hold(pattern)
-  require first.position == 0, not first.is_last, last.position > 0, last.is_last
+  require first.is_first, not first.is_last, not last.is_first, last.is_last
   require if neighbors.left is some(other) {
     other.head == pattern.head and other.rank.is_among(levels)
   }

@@ -20,7 +20,11 @@ pub fn grouping(tree: Tree, input: Str) -> Text {
   tree.fold(
     at => "{input[at..at + 1]}",
     (_, parts) => {
-      if parts.count(part => not part.is_empty()) > 1 { "[{parts.join("")}]" } else { parts.join("") }
+      if parts.count(part => not part.is_empty()) > 1 {
+        "[{parts.join("")}]"
+      } else {
+        parts.join("")
+      }
     },
   )
 }

@@ -144,6 +144,24 @@ test "an optional clause can end with an operand of its own" {
   }
 }
 
+test "a rule has no rank where all but one of its symbols are empty" {
+  grammar = "~: E -> ~E; x: E -> PL; E -> n; !: P -> E!; L -> eE; L ->"
+  levels = [level(:left, "x"), level(:right, "~"), level(:left, "!")]
+  expect groupings(grammar, "~n!", levels) == ["[~[n!]]"]
+}
+
+test "a name with an optional symbol is still a name, even if its operand can be empty" {
+  grammar = "+: E -> L+R; *: E -> L*R; E -> n; E ->; L -> EN; R -> EN; N -> '; N ->"
+  expect groupings(grammar, "n+n*n+n", [level(:left, "+"), level(:left, "*")]) == ["[[n+[n*n]]+n]"]
+}
+
+test "an optional symbol doesn't change whether a nonterminal is a layer" {
+  shared = "+: E -> E+T; E -> n; E ->; T -> E; T -> EW; W -> a; A -> W; A ->; "
+  levels = [level(:left, "+")]
+  expect groupings(shared + "T -> W!TA", "n+n+n", levels)
+    == groupings(shared + "T -> W!T; T -> W!TW", "n+n+n", levels)
+}
+
 test "an optional symbol can come first" {
   grammar = "+: E -> TE+E; *: E -> E*E; E -> n; T -> @; T ->"
   levels = [level(:left, "+"), level(:left, "*")]
@@ -180,6 +198,14 @@ test "an operand that can be empty stays an operand" {
 test "an operand that can be empty isn't looked past, even to another operand" {
   grammar = "~: E -> ~EE; +: E -> E+E; E -> n; E ->"
   expect groupings(grammar, "~n+n", [level(:left, "+"), level(:right, "~")]).has("[~[n+n]]")
+}
+
+test "an operand that can be empty stays one, whether or not what's before it is optional" {
+  shared = "~: E -> H~H; E -> n; E ->; H -> n; Z -> Ed; D -> Z; D ->; "
+  levels = [level(:left, "+"), level(:left, "~")]
+  for rules in ["+: H -> DE", "+: H -> ZE; H -> E"] {
+    expect groupings(shared + rules, "nd~n", levels).is_empty()
+  }
 }
 
 test "levels can be applied to a forest with cycles" {
