@@ -222,6 +222,25 @@ test "a label has to exist, and be listed once" {
   expect "{BadLevels.ranked_twice("+")}" == `the label "+" is ranked twice`
 }
 
+// Returns the message that the levels are refused with.
+fn refusal(grammar: Str, levels: [Level]) -> Text? {
+  _ = forest_of(grammar, "n").filter_by_precedence(levels) catch e { return "{e}" }
+  none
+}
+
+test "a label on an operator's own sign is refused, whatever the sentence" {
+  grammar = "E -> EOE; E -> n; +: O -> +; i: O -> ~i"
+  advice = "is on no rule with an operand, so label the rule that has the operands"
+  expect refusal(grammar, [level(:left, "i"), level(:left, "+")]) == `the label "i" ` + advice
+  expect refusal(grammar, [level(:left, "+")]) == `the label "+" ` + advice
+}
+
+test "a label is accepted on a rule whose operands don't lead back" {
+  grammar = "<: C -> S<S; C -> S; +: S -> S+S; S -> n"
+  levels = [level(:neither, "<"), level(:left, "+")]
+  expect groupings(grammar, "n<n+n+n", levels) == ["[n<[[n+n]+n]]"]
+}
+
 // The model is a shunting-yard parser, which settles its conflicts as yacc does.
 type Yard { levels: List<Level>, operands: List<Text> = [], waiting: List<Char> = [] }
 
