@@ -3,7 +3,6 @@
 ## Open questions about the spec
 - **Is a layer a name for the next one?** Not if it has a rule such as `Sum -> Sum + Term`, since such grammars are to keep their answers. So with `E -> E + T | T`, `T -> T * F | F`, `F -> ~ E | n` and a `~` tighter than `*`, `~n*n` still keeps both readings. Dropping `is_layer` from precedence.stet would leave just `(~n)*n`.
 - **With `Value -> E | ε`, is Value in `E -> return Value` optional, or an operand that can be empty?** It's taken for an operand, as it was before, since it has the same shape as E with `E -> Sum | ε` and `Sum -> E + E`. So a loose `return` rejects `(return) + n`, which writing the rule twice would keep.
-- **Should `E -> E Op E` take its rank from the `Op` rule that's used?** It doesn't, and ranking those rules silently does nothing. It could take their rank, or fail with `BadLevels` for a label that can have no effect.
 
 ## What must always hold
 1. The parser accepts exactly my grammar's sentences, whatever the grammar is.
@@ -30,4 +29,4 @@
 - A rule of one symbol that leads back at either end names an operand, and precedence sees through it on both sides, even if its head has other rules. But a head is a layer if one of its rules has the head, or a name for it, at one end, and at the other a symbol that rules of one symbol link with it. Precedence only sees through a layer's rule of one symbol at an end where that leads back.
 - Precedence only rejects a phrase for a neighboring operator that could be its operand instead. One can't if a left operand can't end with its head, or a right operand can't begin with it. Nor can it if rules of one symbol link its head with the operand but don't lead from the operand to the head, as `Sum -> Term` doesn't lead from Term to Sum.
 - Precedence may reject a sentence's only reading, since it judges each tree by itself. With layers for sums and products, `Factor -> ~ Sum`, `Sum -> Sum !` and a `~` looser than `*`, it rejects `~n!*n`, which can only be `(~(n!))*n`.
-- A level with a label that no rule has, or a label that's listed twice, fails with `BadLevels`.
+- A listed label fails with `BadLevels` if no rule has it, if none of its rules has two or more symbols with a nonterminal first or last, or if it's listed twice. That depends on the grammar and the levels alone. Of several bad labels the first that's listed is reported, and one that's listed twice counts from its first listing.

@@ -106,7 +106,8 @@ fn Forest.filter_alternatives<Context: Key + Copy + Owned, E>(
 }
 
 // Keeps the trees that respect these levels, which go from the loosest to the tightest. It works
-// for infix, prefix and postfix operators, and never rejects a rule whose label isn't listed.
+// for infix, prefix and postfix operators, and never rejects a rule whose label isn't listed. It
+// fails for a label that's unknown, listed twice, or only on rules that have no operands.
 pub fn Forest.filter_by_precedence(self, levels: [Level]) -> Forest? fails BadLevels {
   claim if succeeds and result is some(kept) { kept.is_part_of(self) }
 

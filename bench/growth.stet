@@ -24,6 +24,10 @@ fn symbol(letter: u8) -> Symbol<u8> {
   if letter is 'A'..='Z' { :nonterminal("{Char(letter)}") } else { :terminal(letter) }
 }
 
+fn can_be_ranked(rule: Rule<u8>) -> Bool {
+  rule.body is [:nonterminal(_), _, ..] or rule.body is [_, .., :nonterminal(_)]
+}
+
 // Runs a stage and those that it needs. It returns a size, so that no work can be left out.
 pub fn run(family: Family, stage: Stage, repeats: Size) -> Size {
   rules = family.rules.words().map(word => {
@@ -40,7 +44,9 @@ pub fn run(family: Family, stage: Stage, repeats: Size) -> Size {
     :filter => size_of(forest.filter(phrase => (phrase.start, phrase.end) != (1, 3)))
     :context => size_of(forest.filter_in_context(true, (_, place) => place.is_last, (_, _) => true))
     :precedence => {
-      levels = rules.map(rule => Level { associativity: :left, labels: [rule.label] })
+      levels = rules.filter(can_be_ranked)
+        .map(rule => { Level { associativity: :left, labels: [rule.label] } })
+
       size_of(forest.filter_by_precedence(levels))
     }
     :first_tree => forest.trees().first()?.phrases().size else 0

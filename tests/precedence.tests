@@ -116,8 +116,8 @@ test "a rule that can never be used doesn't make an operand of a symbol" {
   expect groupings(grammar, "n+n=n", [level(:right, "="), level(:left, "+")]) == ["[n+[n=n]]"]
 }
 
-test "ranking a rule of one symbol does nothing" {
-  grammar = "+: E -> E+E; r: E -> R; *: R -> E*E; E -> n"
+test "a rule of one symbol takes no rank from a label that it shares" {
+  grammar = "+: E -> E+E; r: E -> R; *: R -> E*E; r: E -> E^E; E -> n"
   for levels in [[level(:left, "r"), level(:left, "+")], [level(:left, "+"), level(:left, "r")]] {
     expect groupings(grammar, "n+n*n", levels) == ["[[n+n]*n]", "[n+[n*n]]"]
   }
@@ -218,6 +218,7 @@ test "a label has to exist, and be listed once" {
   sums = forest_of(operators, "n")
   expect sums.filter_by_precedence([level(:left, "+/")]) fails :unknown_label("/")
   expect sums.filter_by_precedence([level(:left, "+"), level(:left, "+")]) fails :ranked_twice("+")
+  expect sums.filter_by_precedence([level(:left, "+/+")]) fails :ranked_twice("+")
   expect "{BadLevels.unknown_label("/")}" == `no rule has the label "/"`
   expect "{BadLevels.ranked_twice("+")}" == `the label "+" is ranked twice`
 }
