@@ -3,16 +3,17 @@
 import earley { Forest, Grammar, Level, Parser, Rule, Symbol }
 
 // An input is `unit` repeated, and then `ending`. A rule is its head's letter and then its body.
-table Family  | rules: Str                           | unit: Str  | ending: Str {
-  layered     | "EE+T ET TT*F TF F(E) Fn"            | "n*(n+n)+" | "n"
-  right_list  | "LaL L"                              | "a"        | ""
-  senses      | "LLW L Wa WV Va"                     | "a"        | ""
-  shared_list | "SA SB AAa AL BBa BL LLW L Wa WV Va" | "a"        | ""
-  palindromes | "SaSa Sa"                            | "aa"       | "a"
-  pairs       | "SSS Sa"                             | "a"        | ""
-  long_rules  | "SSSSSS SSS Sa"                      | "a"        | ""
-  cycles      | "SSS SA ASS AS Sa S"                 | "a"        | ""
-  operators   | "EE+E EE*E E-E En"                   | "n+-n*"    | "n"
+table Family  | rules: Str                               | unit: Str  | ending: Str {
+  layered     | "EE+T ET TT*F TF F(E) Fn"                | "n*(n+n)+" | "n"
+  right_list  | "LaL L"                                  | "a"        | ""
+  senses      | "LLW L Wa WV Va"                         | "a"        | ""
+  shared_list | "SA SB AAa AL BBa BL LLW L Wa WV Va"     | "a"        | ""
+  palindromes | "SaSa Sa"                                | "aa"       | "a"
+  pairs       | "SSS Sa"                                 | "a"        | ""
+  long_rules  | "SSSSSS SSS Sa"                          | "a"        | ""
+  cycles      | "SSS SA ASS AS Sa S"                     | "a"        | ""
+  operators   | "EE+E EE*E E-E En"                       | "n+-n*"    | "n"
+  optional    | "ETL+RN EL*RC En LE REN T T@ N N! C C:E" | "n+n!*@n+" | "n"
 }
 
 // Each stage but the first two starts from the forest.

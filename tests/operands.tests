@@ -3,12 +3,12 @@
 // A slow model judges the trees of plain grammars, whose only rules are operators and atoms.
 // Other ways to write a grammar are compared with the simpler way that they stand for.
 
-import earley { Associativity, Level, Rule }
+import earley { Associativity, Forest, Level, Rule, Tree }
 import random
-import ./compare { described, parse, walk }
+import ./compare { derivation_of, described, parse, walk }
 import ./groupings { groupings, level }
 import ./model { Derivation }
-import ./notation { parser_after, rules_of }
+import ./notation { forest_of, parser_after, rules_of }
 
 // Its levels have one label each, and so do its operators.
 data Sample { grammar: Text, levels: List<Level> }
@@ -229,5 +229,30 @@ test "optional symbols keep the groupings that the rules would if written out" (
   for input in long.sentences(edit rng) {
     // Two optional symbols that are alike can give one grouping in two ways.
     expect Set.of(short.groupings_of(input)) == Set.of(long.groupings_of(input))
+  }
+}
+
+// Keeps the trees that are made of this tree's phrases, which is mostly just that one.
+fn narrowed_to(found: Forest?, tree: Tree) -> Forest? {
+  phrases = tree.phrases()
+  (try found).filter(phrase => phrases.has(phrase))
+}
+
+fn has_tree(found: Forest?, tree: Tree) -> Bool {
+  wanted = derivation_of(tree)
+  described(walk(narrowed_to(found, tree), wanted.weight())).has(wanted.describe())
+}
+
+test "whether a tree is kept doesn't depend on the forest's other trees" (seed: u32) {
+  var rng = random.new(seed)
+  (sample, _) = mixed_sample(edit rng).with_optional_symbols(edit rng)
+  for input in sample.sentences(edit rng) {
+    forest = forest_of(sample.grammar, input)
+    kept = forest.filter_by_precedence(sample.levels)
+    for index in 0..5 {
+      tree = forest.trees().get(index) else break
+      alone = (try narrowed_to(forest, tree)).filter_by_precedence(sample.levels)
+      expect has_tree(alone, tree) == has_tree(kept, tree)
+    }
   }
 }
