@@ -23,9 +23,9 @@
 - If `feed_all` meets a token that's refused, the tokens before it stay accepted.
 - Trees come in the same order on every run, but that order isn't by size or by rule.
 - A tree names a repeated rule by its first position.
-- An end of a rule is an operand only if it leads back to the rule's head: directly, or through other rules' symbols at that same end, past any that can be empty. Precedence only applies to operands. Rules that can never be finished don't count.
+- An end of a rule is an operand only if it leads back to the rule's head: directly, or through other rules' symbols at that same end, past any that are optional. Precedence only applies to operands. Rules that can never be finished don't count.
 - In each tree, precedence looks past the optional symbols at either end of a rule that cover no tokens there, ranked rule or not. One that's present hides what's behind it. Where just one symbol is left, the phrase only renames it, and has no rank.
-- A symbol that can be empty is optional, unless it's an operand. It's one if it can be a phrase of its rule's head and nothing more, or if it's the innermost symbol at its end that leads back, and can have an operator at its other end to compete for it. So in `if E then E Else`, Else is optional and E isn't.
+- A symbol that can be empty is optional, unless it's an operand. It's one if it can be a phrase of its rule's head and nothing more. It's also one if it leads back, it can have an operator at its other end to compete for it, and it's the innermost symbol at its end that leads back, or rules of one symbol link it with that. So in `if E then E Else`, Else is optional and E isn't.
 - A rule of one symbol that leads back at either end names an operand, and precedence sees through it on both sides, even if its head has other rules. But a head is a layer if one of its rules has the head, or a name for it, at one end, and at the other a symbol that rules of one symbol link with it. Precedence only sees through a layer's rule of one symbol at an end where that leads back.
 - Precedence only rejects a phrase for a neighboring operator that could be its operand instead. One can't if a left operand can't end with its head, or a right operand can't begin with it. Nor can it if rules of one symbol link its head with the operand but don't lead from the operand to the head, as `Sum -> Term` doesn't lead from Term to Sum.
 - Precedence may reject a sentence's only reading, since it judges each tree by itself. With layers for sums and products, `Factor -> ~ Sum`, `Sum -> Sum !` and a `~` looser than `*`, it rejects `~n!*n`, which can only be `(~(n!))*n`.

@@ -10,7 +10,7 @@
 part proofs/precedence
 
 import graph { Components, Graph }
-import ./tables { Nonterminal, Rule, Symbol, Tables }
+import ./tables { Rule, Symbol, Tables }
 
 // With `neither`, two operators of the level can't be chained, as in `a < b < c`.
 pub type Associativity = left | right | neither
@@ -52,7 +52,7 @@ fn Neighbors.new() -> Neighbors { Neighbors { left: none, right: none } }
 // Where a child stands among its operator's symbols.
 internal data Place { is_first: Bool, is_last: Bool }
 
-// The operators that one rule stands for. The symbols outside its core are optional.
+// The operators that one rule stands for. It has a role for each of the rule's symbols.
 internal type Forms { rank: Rank?, head: u32, is_in_layer: Bool, core: Core, roles: List<Role> }
 
 // The operand that one of a rule's symbols is when it comes first, and when it comes last.
@@ -61,13 +61,17 @@ data Role { left: Operand?, right: Operand? }
 // Returns the forms of each of the grammar's rules. Later levels bind more tightly.
 internal fn forms_of(grammar: Tables, levels: [Level]) -> List<Forms> fails BadLevels {
   ranks = ranks_of(grammar, levels)
-  (first, last) = (End.new(grammar, :first), End.new(grammar, :last))
-  layers = Layers.new(grammar)
-  is_layer = grammar.nonterminals.map(head => layers.is_layer(grammar, head))
+  Outline { cores, first, last, layers } = Outline.without_optional_symbols(grammar)
+  is_layer = grammar.nonterminals.map(head => {
+    head.first_slots.any(slot => {
+      rule = grammar.slots[slot].rule
+      layers.makes_a_layer(grammar.rules[rule], cores[rule])
+    })
+  })
 
-  grammar.rules.map(rule => {
+  List.filled_by(grammar.rules.size, number => {
+    (rule, core) = (grammar.rules[number], cores[number])
     rank = ranks.get(rule.label)
-    core = Core.new(rule, at => is_optional(grammar, rule, at, first, last, layers))
     roles = List.filled_by(rule.body.size, at => {
       left = first.recursive_symbol(rule, core, at)
       right = last.recursive_symbol(rule, core, at)
@@ -112,72 +116,88 @@ fn can_have_operands(rule: Rule) -> Bool {
   rule.body is [first, .., last] and (first is :nonterminal(_) or last is :nonterminal(_))
 }
 
-// The positions of a rule's first and last symbols that can't be left out. If they all can, `first`
-// is past the rule's end, and `last` is before its start.
+// For each end of a rule, the position of the outermost symbol that isn't looked past when it's
+// empty. If there's none, `first` is past the rule's end, or `last` is before its start.
 data Core { first: Int, last: Int }
 
 type Side = first | last
 
-fn Core.new(rule: Rule, can_leave_out: fn(Size) -> Bool) -> Core {
+fn Core.new(rule: Rule, is_looked_past: fn(Side, Size) -> Bool) -> Core {
   var first = 0, last = rule.body.size - 1
-  while first < rule.body.size and can_leave_out(first) { first += 1 }
-  while last >= 0 and can_leave_out(last) { last -= 1 }
+  while first < rule.body.size and is_looked_past(:first, first) { first += 1 }
+  while last >= 0 and is_looked_past(:last, last) { last -= 1 }
   Core { first, last }
-}
-
-// Leaves out whatever can be empty, even an operand.
-fn Core.smallest(grammar: Tables, rule: Rule) -> Core {
-  Core.new(rule, at => is_nullable(grammar, rule.body[at]))
 }
 
 fn Core.can_be_at(self, side: Side, at: Int) -> Bool {
   if side == :first { at <= @first } else { at >= @last }
 }
 
-fn Core.can_be_alone(self, at: Int) -> Bool { @last <= at <= @first }
+// What leads to what in a grammar, given a core for each of its rules.
+type Outline { cores: List<Core>, first: End, last: End, layers: Layers }
+
+fn Outline.new(grammar: Tables, take cores: List<Core>) -> Outline {
+  Outline {
+    first: End.new(grammar, cores, :first),
+    last: End.new(grammar, cores, :last),
+    layers: Layers.new(grammar, cores),
+    cores,
+  }
+}
+
+// A symbol that can be empty is optional unless it's an operand, but an operand may only lead back
+// past optional symbols. So the operands are found by first looking past all that can be empty.
+fn Outline.without_optional_symbols(grammar: Tables) -> Outline {
+  smallest =
+    grammar.rules.map(rule => Core.new(rule, (_, at) => is_nullable(grammar, rule.body[at])))
+  rough = Outline.new(grammar, smallest)
+  cores = List.filled_by(grammar.rules.size, number => {
+    rule = grammar.rules[number]
+    Core.new(rule, (side, at) => {
+      is_nullable(grammar, rule.body[at]) and not rough.is_operand(rule, smallest[number], side, at)
+    })
+  })
+
+  if cores == smallest { rough } else { Outline.new(grammar, cores) }
+}
 
 fn is_nullable(grammar: Tables, symbol: Symbol) -> Bool {
   symbol is :nonterminal(number) and grammar.nonterminals[number].is_nullable
 }
 
-// A symbol that can be empty is optional, unless it's an operand.
-fn is_optional(
-  grammar: Tables,
-  rule: Rule,
-  at: Size,
-  first: End,
-  last: End,
-  layers: Layers,
-) -> Bool {
-  symbol = rule.body[at]
-  if not is_nullable(grammar, symbol) or layers.can_be(symbol, rule.head) { return false }
+// Says whether a symbol that can be empty is an operand at this side.
+fn Outline.is_operand(self, rule: Rule, core: Core, side: Side, at: Size) -> Bool {
+  if @layers.can_be(rule.body[at], rule.head) { return true }
 
-  // In `if E then E Else`, both Else and the E behind it lead back, and only E is the operand. Nor
-  // is Else one with nothing behind it, since no operator could compete for it.
-  core = Core.smallest(grammar, rule)
-  not (first.innermost_operand(rule, core) == at and last.has_operator(symbol))
-    and not (last.innermost_operand(rule, core) == at and first.has_operator(symbol))
+  end = if side == :first { @first } else { @last }
+  facing = if side == :first { @last } else { @first }
+  symbol = end.recursive_symbol(rule, core, at) else return false
+
+  // Else leads back in `if E then E Else`, but no operator can compete for it. One can if it's a
+  // list of such clauses, but that's still of another family than the operand behind it.
+  facing.has_operator(symbol)
+    and end.innermost_symbol(rule, core) is some(inner)
+    and @layers.family[symbol] == @layers.family[inner]
 }
 
 // Has an edge from each rule's head to the nonterminals at the positions that are picked. Like the
 // parser, it leaves out the rules that can never be finished.
-fn graph_of(grammar: Tables, pick: fn(Core, Int) -> Bool) -> Graph {
+fn graph_of(grammar: Tables, cores: [Core], pick: fn(Core, Int) -> Bool) -> Graph {
   Graph.of(grammar.nonterminals, (edit edges, head) => {
     for slot in head.first_slots {
-      rule = grammar.rules[grammar.slots[slot].rule]
-      core = Core.smallest(grammar, rule)
-      for at, symbol in rule.body {
-        if pick(core, at) and symbol is :nonterminal(target) { edges.add(target) }
+      rule = grammar.slots[slot].rule
+      for at, symbol in grammar.rules[rule].body {
+        if pick(cores[rule], at) and symbol is :nonterminal(target) { edges.add(target) }
       }
     }
   })
 }
 
-// Says which nonterminals each one can have at one of its ends, past any that are empty.
+// Says which nonterminals each one can have at one of its ends.
 type End { side: Side, steps: Graph, components: Components }
 
-fn End.new(grammar: Tables, side: Side) -> End {
-  steps = graph_of(grammar, (core, at) => core.can_be_at(side, at))
+fn End.new(grammar: Tables, cores: [Core], side: Side) -> End {
+  steps = graph_of(grammar, cores, (core, at) => core.can_be_at(side, at))
   End { side, components: steps.strongly_connected_components(), steps }
 }
 
@@ -188,26 +208,25 @@ fn End.recursive_symbol(self, rule: Rule, core: Core, at: Size) -> u32? {
   if @components.labels[number] == @components.labels[rule.head] { number } else { none }
 }
 
-// Returns the position of the recursive symbol that's furthest from this end.
-fn End.innermost_operand(self, rule: Rule, core: Core) -> Int? {
-  is_recursive = List.filled_by(rule.body.size, at => @recursive_symbol(rule, core, at) is not none)
-  if @side == :first { is_recursive.find_last_where(each => each) } else { is_recursive.find(true) }
+// Returns the recursive symbol that's furthest from this end.
+fn End.innermost_symbol(self, rule: Rule, core: Core) -> u32? {
+  found =
+    List.filled_by(rule.body.size, at => @recursive_symbol(rule, core, at)).filter_map(each => each)
+  if @side == :first { found.last() } else { found.first() }
 }
 
-// Says whether the symbol can have a phrase at this end that has an operand there.
-fn End.has_operator(self, symbol: Symbol) -> Bool {
-  :nonterminal(number) = symbol else return false
-
+// Says whether the nonterminal can have a phrase at this end that has an operand there.
+fn End.has_operator(self, nonterminal: u32) -> Bool {
   // allow(slow-guard): the list that's checked has one item
-  @steps.reachable([number]).any(head => @steps.is_on_cycle(@components, head))
+  @steps.reachable([nonterminal]).any(head => @steps.is_on_cycle(@components, head))
 }
 
 // Rules that only rename, or do when the rest is empty, link nonterminals into a family. After
 // `Sum -> Term`, a Term can stand for a Sum, but not the other way round.
 type Layers { renames: Graph, family: List<u32> }
 
-fn Layers.new(grammar: Tables) -> Layers {
-  renames = graph_of(grammar, (core, at) => core.can_be_alone(at))
+fn Layers.new(grammar: Tables, cores: [Core]) -> Layers {
+  renames = graph_of(grammar, cores, (core, at) => core.last <= at <= core.first)
   Layers { family: renames.connected_components().labels, renames }
 }
 
@@ -226,14 +245,7 @@ fn Layers.can_be(self, symbol: Symbol, head: u32) -> Bool {
 
 // A layer has a rule such as `Sum -> Sum + Term`, with itself at one end and one of its family at
 // the other. Any other nonterminal is just a name for what it's renamed to.
-fn Layers.is_layer(self, grammar: Tables, nonterminal: Nonterminal) -> Bool {
-  nonterminal.first_slots.any(slot => {
-    rule = grammar.rules[grammar.slots[slot].rule]
-    @is_infix(rule, Core.smallest(grammar, rule))
-  })
-}
-
-fn Layers.is_infix(self, rule: Rule, core: Core) -> Bool {
+fn Layers.makes_a_layer(self, rule: Rule, core: Core) -> Bool {
   for last, right in rule.body {
     if not (core.can_be_at(:last, last) and @is_in_family(right, rule.head)) { continue }
     for first, left in rule.body[..last] {
@@ -283,10 +295,11 @@ internal fn Forms.has_optional_end(self) -> Bool { @core.first > 0 or @core.last
 // Returns the contexts of the symbols before this child and of the child itself, or none if the
 // phrase turns out not to fit between its neighbors.
 internal fn Forms.judge(self, child: Child, context: Context) -> (Context, Context)? {
-  is_in_core = @core.first <= child.position <= @core.last
-  if child.is_empty and not is_in_core { return (context, Context.new()) }
-
   Context { neighbors, last: found } = context
+  stops_first = child.position == @core.first and child.is_at_start
+  stops_last = child.position == @core.last and found is none
+  if child.is_empty and not (stops_first or stops_last) { return (context, Context.new()) }
+
   is_first = child.is_at_start and @core.can_be_at(:first, child.position)
   place = Place { is_first, is_last: found is none }
   last = found else u32(child.position)

@@ -196,8 +196,10 @@ test "an operand that can be empty stays an operand" {
 }
 
 test "an operand that can be empty isn't looked past, even to another operand" {
-  grammar = "~: E -> ~EE; +: E -> E+E; E -> n; E ->"
-  expect groupings(grammar, "~n+n", [level(:left, "+"), level(:right, "~")]).has("[~[n+n]]")
+  shared = "+: E -> E+E; E -> n; E ->; "
+  levels = [level(:left, "+"), level(:right, "~")]
+  expect groupings(shared + "~: E -> ~EE", "~n+n", levels).has("[~[n+n]]")
+  expect groupings(shared + "E -> #P; ~: P -> ~EE", "#~n+n", levels).has("[#[~[n+n]]]")
 }
 
 test "an operand that can be empty stays one, whether or not what's before it is optional" {
@@ -206,6 +208,11 @@ test "an operand that can be empty stays one, whether or not what's before it is
   for rules in ["+: H -> DE", "+: H -> ZE; H -> E"] {
     expect groupings(shared + rules, "nd~n", levels).is_empty()
   }
+}
+
+test "what's behind an operand that can be empty doesn't lead back through it" {
+  grammar = "E -> PE; E -> n; E ->; +: P -> E+E"
+  expect groupings(grammar, "n+n+n", [level(:left, "+")]) == groupings(grammar, "n+n+n", [])
 }
 
 test "levels can be applied to a forest with cycles" {
