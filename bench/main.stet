@@ -60,6 +60,23 @@ fn main() {
   kept = timed("precedence", () => sums.filter_by_precedence(levels) catch e { panic("{e}") })
   check_one_tree(kept else panic("precedence should leave a tree"))
 
+  // The operands have names, and a sum can have a tag before it and a note after it.
+  dressed = [
+    Rule { ..rule("E", "TL+RN"), label: "E+E" },
+    Rule { ..rule("E", "L*R"), label: "E*E" },
+    rule("E", "n"),
+    rule("L", "E"),
+    rule("R", "E"),
+    rule("T", "@"),
+    rule("T", ""),
+    rule("N", "!"),
+    rule("N", ""),
+  ]
+
+  named = parse("Named operands and optional symbols", dressed, "n+n*".repeat(150) + "n")
+  left = timed("precedence", () => named.filter_by_precedence(levels) catch e { panic("{e}") })
+  check_one_tree(left else panic("precedence should leave a tree"))
+
   for size in [100, 200, 400] {
     pairs = parse("Every bracketing", [rule("S", "SS"), rule("S", "a")], "a".repeat(size))
 

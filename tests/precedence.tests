@@ -200,6 +200,10 @@ test "an operand that can be empty isn't looked past, even to another operand" {
   levels = [level(:left, "+"), level(:right, "~")]
   expect groupings(shared + "~: E -> ~EE", "~n+n", levels).has("[~[n+n]]")
   expect groupings(shared + "E -> #P; ~: P -> ~EE", "#~n+n", levels).has("[#[~[n+n]]]")
+
+  // The + never meets the looser #, since an empty E is between them.
+  with_loose = [level(:right, "#"), level(:left, "+"), level(:right, "~")]
+  expect groupings(shared + "~: E -> ~PE; #: P -> #E", "~#n+n", with_loose).has("[[~[#n]]+n]")
 }
 
 test "an operand that can be empty stays one, whether or not what's before it is optional" {
