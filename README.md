@@ -71,8 +71,10 @@ A *phrase* is one use of a rule. It has the rule's position, head and label, and
 A filter returns a new forest, or none if no tree is left, and you can filter that one again. Its nodes have new ids, so don't carry a NodeId over.
 - **`forest.filter(phrase => …)`** keeps the trees whose phrases all pass.
 - **`forest.filter_by_precedence(levels)`** ranks rules by their labels, from the loosest level to the tightest, and each level is `:left`, `:right` or `:neither`. It handles `E -> E op E`, `E -> op E` and `E -> E op` as yacc does, so with a loose `not`, `a * not b + c` has the one reading `a * not (b + c)`. A rule that isn't listed is never rejected, and where layers such as `Sum -> Sum + Term` have settled which of two operators goes inside the other, their levels aren't compared.
-  - Label the rule that has the operands. In `E -> E Op E`, labels on `Op`'s rules do nothing.
-  - An operand has to be its rule's first or last symbol, even if what's beyond it can be empty.
+  - Label the rule that has the operands. A label fails with `BadLevels` unless one of its rules has two or more symbols, with a nonterminal first or last. So in `E -> E Op E`, a label on `Op -> +` is refused.
+  - An end of a rule is only an operand if it leads back to the rule's head. A label is accepted even if neither end does, as in `Comparison -> Sum < Sum`, and then it changes nothing.
+  - An operand can have a name of its own, as with `E -> Left + Right`, `Left -> E` and `Right -> E`. But a layer such as `Sum -> Sum + Term | Term` isn't a name for Term, so an operator that takes a whole Sum and is tighter than Term's can leave a sentence ambiguous. NOTES.md has an example.
+  - It looks past the optional symbols at a rule's ends wherever they're empty, as if the rule were written with and without each. One that's present hides what's behind it. An operand that can itself be empty stays an operand, and that includes Value in `E -> return Value` with `Value -> E | ε`.
   - It goes by the grammar, and not by which other readings there are. So with several nonterminals it can reject a sentence's only reading. NOTES.md has an example.
 - **`forest.filter_in_context(top, child_context, keep)`** passes a value of your own down the tree, for a test that depends on what's above a phrase. tests/filters.tests uses it to give each `else` to the nearest `if`. On a forest with cycles, it never ends if `keep` passes in infinitely many contexts.
 
@@ -93,13 +95,15 @@ These are proved for every grammar and input, for calls that return. language.st
 - **The forest** has every derivation of the tokens exactly once, and nothing else, and its root spans all the tokens, filtered or not.
 - **Every node** of a forest, filtered or not, is part of some whole tree, and `is_ambiguous()` is true exactly when there's a second tree. That `count()` is right is only tested.
 - **A filter** never adds a derivation or repeats one. That it removes just those that fail your test is only tested.
-- **Precedence.** In an expression of any length whose operators are all ranked and of the form `E -> E op E`, the rule keeps a grouping exactly when each operand holds only tighter operators, or equal ones that associate to its side. It never keeps two groupings, and it keeps one unless a level is `:neither`. An operator with no rank is never rejected. Prefix and postfix operators, layered grammars, working out each rule's rank and operands, and applying the rule to a forest are only tested.
+- **Precedence.** In an expression of any length whose operators are all ranked and of the form `E -> E op E`, the rule keeps a grouping exactly when each operand holds only tighter operators, or equal ones that associate to its side. It never keeps two groupings, and it keeps one unless a level is `:neither`. An operator with no rank is never rejected. Prefix and postfix operators, layered grammars, named operands, optional symbols, refusing bad levels, working out each rule's rank and operands, and applying the rule to a forest are only tested.
 
 The proofs about a forest stop at its nodes and their alternatives. `trees()`, `only_tree()`, `phrase()` and a tree's own calls are only tested, as are `feed_all`, `unproductive_names()` and the order of `expected()`. Generic code is proved for Int, and for the types and closures in demo/, bench/ and tests/instances.stet. If your program has claims of its own, its first `stet prove` may repeat some of these proofs, which takes about half a minute.
 
 The tests compare the package with slow models that share no code with it:
 - **Small cases,** of up to five tokens on awkward and random grammars. The models write out sentences and trees, and these are compared with the predictions, the forest, its count, its iterator and what a filter keeps. Where there are over 100 derivations, the comparison covers the small ones and the first that are listed.
 - **Large cases,** of up to 30 tokens, on the awkward grammars and on random ones with up to 16 rules, six nonterminals, four terminals and bodies of six symbols. They check the prediction at each token, and every node of the forest and its count, before and after a filter.
-- **Precedence** leaves the tree that a shunting-yard parser builds, on random expressions and levels, in a grammar of one nonterminal and in random layered ones.
+- **Precedence** leaves the tree that a shunting-yard parser builds, on random expressions and levels, in a grammar of one nonterminal and in random layered ones. In random grammars of three nonterminals, with no empty rules or rules of one symbol, it keeps the trees that a model does, which judges one at a time.
 
-The bounds on time and memory aren't proved, and nor is it proved that every call returns. test/growth.py counts the work of feeding, building the forest, each filter and finding the first tree, on nine grammars. It fails if doubling the input shows one of them growing faster than cubic, or faster than linear or quadratic where that's expected. It holds their memory and `count()`'s to the forest's bound, and feeding's to quadratic. It allows 0.25 in the exponent. `count()`'s work isn't bounded there, since its numbers grow with the input too: 200,000 words of two senses each take about a second, and five times as many take 25 times as long. Indexes and conversions that aren't proved safe are checked at run time.
+Other tests compare precedence with itself on random grammars. Naming operands changes no grouping, nor does writing a rule with and without its optional symbols, and a tree is kept from a whole forest just when it's kept alone.
+
+The bounds on time and memory aren't proved, and nor is it proved that every call returns. test/growth.py counts the work of feeding, building the forest, each filter and finding the first tree, on ten grammars. It fails if doubling the input shows one of them growing faster than cubic, or faster than linear or quadratic where that's expected. It holds their memory and `count()`'s to the forest's bound, and feeding's to quadratic. It allows 0.25 in the exponent. `count()`'s work isn't bounded there, since its numbers grow with the input too: 200,000 words of two senses each take about a second, and five times as many take 25 times as long. Indexes and conversions that aren't proved safe are checked at run time.
