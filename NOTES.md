@@ -1,8 +1,7 @@
 # Notes
 
 ## Open questions about the spec
-- **Is a layer a name for the next one?** Not if it has a rule such as `Sum -> Sum + Term`, since such grammars are to keep their answers. So with `E -> E + T | T`, `T -> T * F | F`, `F -> ~ E | n` and a `~` tighter than `*`, `~n*n` still keeps both readings. Dropping `is_layer` from precedence.stet would leave just `(~n)*n`.
-- **With `Value -> E | ε`, is Value in `E -> return Value` optional, or an operand that can be empty?** It's taken for an operand, as it was before, since it has the same shape as E with `E -> Sum | ε` and `Sum -> E + E`. So a loose `return` rejects `(return) + n`, which writing the rule twice would keep.
+None.
 
 ## What must always hold
 1. The parser accepts exactly my grammar's sentences, whatever the grammar is.
@@ -12,7 +11,11 @@
 5. A filter removes the derivations that it rejects, keeps the rest, and never adds or repeats one.
 6. Parsing and building the forest take at most cubic time in the number of tokens.
 7. Precedence only removes trees, and whether it keeps one never depends on what other trees the forest has. It takes at most cubic time too.
-8. Naming an operand, or making a symbol optional instead of writing its rule twice, never changes which groupings precedence keeps.
+8. Naming an operand, or making a symbol optional instead of writing its rule twice, never changes which groupings precedence keeps. There are two exceptions: a layer isn't a name for the next one, and an operand that can be empty, such as Value with `Value -> E | ε`, isn't optional.
+9. The ranked listing gives only the forest's trees, each at its true cost, never repeats one, and never gives one while a cheaper one is still to come. It ends only when all have come.
+10. Keeping the cheapest keeps every tree of the least cost exactly once, and nothing else.
+11. A phrase's listed cost is that of some tree of the forest that uses it, and no tree that uses it costs less.
+12. The first ranked tree, keeping the cheapest and the list of phrases each take time and memory about proportional to the size of the forest and of the answer, up to a logarithm, however many trees there are or tie.
 
 ## Other rules that a user would notice
 - A rule that's given twice, with the same label, is one rule. With different labels they're two, as two senses of a word would be.
@@ -27,6 +30,13 @@
 - In each tree, precedence looks past the optional symbols at either end of a rule that cover no tokens there, ranked rule or not. One that's present hides what's behind it. Where just one symbol is left, the phrase only renames it, and has no rank.
 - A symbol that can be empty is optional, unless it's an operand. It's one if it can be a phrase of its rule's head and nothing more. It's also one if it leads back, it can have an operator at its other end to compete for it, and it's the innermost symbol at its end that leads back, or rules of one symbol link it with that. So in `if E then E Else`, Else is optional and E isn't.
 - A rule of one symbol that leads back at either end names an operand, and precedence sees through it on both sides, even if its head has other rules. But a head is a layer if one of its rules has the head, or a name for it, at one end, and at the other a symbol that rules of one symbol link with it. Precedence only sees through a layer's rule of one symbol at an end where that leads back.
+- A layer isn't a name for the next one. So with `E -> E + T | T`, `T -> T * F | F`, `F -> ~ E | n` and a `~` tighter than `*`, `~n*n` keeps both readings.
+- With `Value -> E | ε`, Value in `E -> return Value` is an operand. So a loose `return` rejects `(return) + n`, which writing the rule twice would keep.
 - Precedence only rejects a phrase for a neighboring operator that could be its operand instead. One can't if a left operand can't end with its head, or a right operand can't begin with it. Nor can it if rules of one symbol link its head with the operand but don't lead from the operand to the head, as `Sum -> Term` doesn't lead from Term to Sum.
 - Precedence may reject a sentence's only reading, since it judges each tree by itself. With layers for sums and products, `Factor -> ~ Sum`, `Sum -> Sum !` and a `~` looser than `*`, it rejects `~n!*n`, which can only be `(~(n!))*n`.
 - A listed label fails with `BadLevels` if no rule has it, if none of its rules has two or more symbols with a nonterminal first or last, or if it's listed twice. That depends on the grammar and the levels alone. Of several bad labels the first that's listed is reported, and one that's listed twice counts from its first listing.
+- A phrase's cost is an Int, and a total can be of any size. A tree pays for each use of a phrase, empty or not, and nothing for its tokens.
+- Phrases are the same if their rule and span are. Each call on costs asks the user's function once about each phrase that's in some tree of the forest, and about no other.
+- If any of those costs is negative, the call fails before giving anything. It names the first such phrase by start, then end, then the rule's position.
+- Of trees that cost the same, the one with fewer uses of phrases is ranked first. Other ties come in the same order on every run.
+- The list of phrases is in order of cost, then start, then end, then the rule's position.
