@@ -27,6 +27,9 @@ pub type TreeCount = forest.TreeCount
 pub type Trees = forest.Trees
 pub type Tree = tree.Tree
 
+pub type Cheapest = forest.Cheapest
+pub type NegativeCost = forest.NegativeCost
+
 pub type Level = precedence.Level
 pub type Associativity = precedence.Associativity
 pub type BadLevels = precedence.BadLevels

@@ -5,11 +5,12 @@
 // is what keeps the forest's size cubic. A tree is a choice of one alternative at each node that
 // it reaches.
 
-part filters, layout, listing, meaning, proofs/ambiguity, proofs/filters, proofs/forest
+part costs, filters, layout, listing, meaning, proofs/ambiguity, proofs/filters, proofs/forest
 
 import big { Nat }
 import graph { Graph }
 import ./horn
+import ./knuth
 import ./language { Derivation }
 import ./numbering { has_no_repeats, number_of }
 import ./precedence { BadLevels, Child, Level }

@@ -1,0 +1,121 @@
+// Puts the user's costs on a forest's phrases, and finds what its cheapest trees cost.
+//
+// Here a *price* is what the user's function gives for one phrase, and a cost is a sum of prices.
+// Empty phrases can double at each level of a tree, so no fixed width would hold every cost.
+
+part of forest
+
+// The user's function gave this phrase a cost below zero.
+pub data NegativeCost { rule: Size, head: Text, label: Text, start: Size, end: Size }
+
+NegativeCost is Shown {
+  fn text(self) -> Text {
+    name = if @label.is_empty() { "{@head}" } else { "{@head}, labeled {@label}" }
+    "rule {@rule} ({name}) has a negative cost from token {@start} up to {@end}"
+  }
+}
+
+// The least cost of any tree, and a forest of all the trees that have it.
+pub data Cheapest { cost: Nat, forest: Forest }
+
+// Keeps every tree that has the least cost, which is the sum of `cost` over each use of a phrase.
+// It fails if any of the forest's phrases costs less than 0.
+pub fn Forest.keep_cheapest<E>(self, cost: fn(Phrase) -> Int fails E) -> Cheapest
+    fails NegativeCost | E {
+  claim if succeeds { result.forest.is_part_of(self) }
+
+  @cheapest_at(@prices(cost))
+}
+
+// A tree is among the cheapest exactly when it takes one of the cheapest alternatives at each node.
+fn Forest.cheapest_at(self, take prices: Prices) -> Cheapest {
+  claim result.forest.is_part_of(self)
+
+  costs = Costs.new(@layout, prices)
+  kept = @filter_alternatives(
+    true,
+    _ => true,
+    (_, id, alternative) => {
+      if costs.excess(id, alternative).is_zero() {
+        Children { prefix: true, last: true }
+      } else {
+        none
+      }
+    },
+  )
+
+  Cheapest { cost: costs.least_of(@root()), forest: kept else panic("some tree is the cheapest") }
+}
+
+// A filter may have copied a node, so a phrase is known by its rule and span, and not by its node.
+type Prices = Map<tree.Use, Int>
+
+// Asks once about each of the forest's phrases.
+fn Forest.prices<E>(self, cost: fn(Phrase) -> Int fails E) -> Prices fails NegativeCost | E {
+  var prices = Prices()
+  for id: NodeId, _ in @layout.nodes {
+    for alternative in @alternatives(id) {
+      use = @layout.use_of(id, alternative) else continue
+      if not prices.has(use) { prices[use] = cost(@phrase_for(use)) }
+    }
+  }
+
+  negative = prices.filter_map((use, price) => if price < 0 { use } else { none })
+  if negative.min_by(reading_order) is some(first) {
+    Phrase { rule, head, label, start, end } = @phrase_for(first)
+    fail NegativeCost { rule, head, label, start, end }
+  }
+
+  prices
+}
+
+fn reading_order(use: tree.Use) -> (u32, u32, u32) { (use.start, use.end, use.rule) }
+
+fn Forest.phrase_for(self, use: tree.Use) -> Phrase {
+  phrase_of(@tables, use.rule, use.start, use.end)
+}
+
+// Returns the phrase that an alternative makes, or none if its node is only a prefix.
+fn Layout.use_of(self, id: NodeId, alternative: Alternative) -> tree.Use? {
+  Node { kind, start, end } = @nodes[id]
+  if kind is :nonterminal { tree.Use { rule: alternative.rule, start, end } } else { none }
+}
+
+// `least` has the cost of each node's cheapest tree, and none for a token.
+type Costs { layout: read Layout, prices: Prices, least: List<Nat?> }
+
+fn Costs.new(layout: Layout, take prices: Prices) -> Costs {
+  least = layout.least_sums((id, alternative) => layout.price(prices, id, alternative))
+  Costs { layout, prices, least }
+}
+
+fn Costs.least_of(self, id: NodeId) -> read Nat { knuth.known_cost(@least, u32(id)) }
+
+// Returns how much dearer a node's cheapest tree gets if it has to begin with this alternative.
+fn Costs.excess(self, id: NodeId, alternative: Alternative) -> Nat {
+  clause = @layout.priced_clause(id, alternative, @layout.price(@prices, id, alternative))
+  clause.cost(@least).checked_sub(@least_of(id)) else panic("nothing is cheaper than the least")
+}
+
+fn Layout.price(self, prices: Prices, id: NodeId, alternative: Alternative) -> u64 {
+  if @use_of(id, alternative) is some(use) { u64(prices[use]) } else { 0 }
+}
+
+// Returns the least sum of weights that each node's trees have. An alternative whose weight is none
+// isn't used.
+fn Layout.least_sums(self, weigh: fn(NodeId, Alternative) -> u64?) -> List<Nat?> {
+  var clauses = List<knuth.Clause>()
+  for id: NodeId, _ in @nodes {
+    for alternative in @alternatives(id) {
+      weight = weigh(id, alternative) else continue
+      clauses.push(@priced_clause(id, alternative, weight))
+    }
+  }
+
+  knuth.solve(@nodes.size, clauses)
+}
+
+fn Layout.priced_clause(self, id: NodeId, alternative: Alternative, price: u64) -> knuth.Clause {
+  (first, second) = (@premise(alternative.prefix), @premise(alternative.last))
+  knuth.Clause { conclusion: u32(id), price, first, second }
+}
