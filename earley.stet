@@ -27,6 +27,8 @@ pub type TreeCount = forest.TreeCount
 pub type Trees = forest.Trees
 pub type Tree = tree.Tree
 
+pub type RankedTrees = forest.RankedTrees
+pub type RankedTree = forest.RankedTree
 pub type Cheapest = forest.Cheapest
 pub type NegativeCost = forest.NegativeCost
 

@@ -5,9 +5,17 @@
 // is what keeps the forest's size cubic. A tree is a choice of one alternative at each node that
 // it reaches.
 
-part costs, filters, layout, listing, meaning, proofs/ambiguity, proofs/filters, proofs/forest
+part costs
+part filters
+part layout
+part listing
+part meaning
+part ranking
+part proofs/ambiguity
+part proofs/filters
+part proofs/forest
 
-import big { Nat }
+import big { Integer, Nat }
 import graph { Graph }
 import ./horn
 import ./knuth

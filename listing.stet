@@ -42,14 +42,13 @@ pub Trees is Iterator {
     }
 
     @listed += 1
-    @source.tree_of(@visits(@listed - 1))
+    @source.tree_of(@source.visits(@usual, @variations, @listed - 1))
   }
 }
 
 fn Trees.add_variations(edit self, base: Size) {
-  visits = @visits(base)
-  first_free = if base == 0 { 0 } else { @variations[base - 1].visit + 1 }
-  for visit in first_free..visits.size {
+  visits = @source.visits(@usual, @variations, base)
+  for visit in first_free_visit(@variations, base)..visits.size {
     node = Int(visits[visit].id)
     for alternative in @source.layout.offsets[node]..@source.layout.offsets[node + 1] {
       if alternative != visits[visit].alternative {
@@ -59,21 +58,31 @@ fn Trees.add_variations(edit self, base: Size) {
   }
 }
 
+// A tree is only varied after its last departure.
+fn first_free_visit(variations: [Variation], tree_number: Size) -> Size {
+  if tree_number == 0 { 0 } else { variations[tree_number - 1].visit + 1 }
+}
+
 // Returns the nodes that a tree goes through, from the top down and from right to left.
-fn Trees.visits(self, tree_number: Size) -> List<Visit> {
+fn Forest.visits(
+  self,
+  usual: SideTable<NodeId, Size?>,
+  variations: [Variation],
+  tree_number: Size,
+) -> List<Visit> {
   var departures = List<Variation>(), number = tree_number
   while number > 0 {
-    departures.push(@variations[number - 1])
-    number = @variations[number - 1].base
+    departures.push(variations[number - 1])
+    number = variations[number - 1].base
   }
 
-  var visits = List<Visit>(), pending: List<NodeId> = [@source.root()]
+  var visits = List<Visit>(), pending: List<NodeId> = [@root()]
   while pending.pop() is some(id) {
     is_departure = departures.last()?.visit == visits.size
-    alternative = if is_departure { departures.pop()?.alternative } else { @usual[id] }
+    alternative = if is_departure { departures.pop()?.alternative } else { usual[id] }
     visits.push(Visit { id, alternative })
 
-    taken = @source.layout.packed[alternative else continue]
+    taken = @layout.packed[alternative else continue]
     if taken.prefix is some(child) { pending.push(child) }
     if taken.last is some(child) { pending.push(child) }
   }
