@@ -47,6 +47,44 @@ fn Forest.cheapest_at(self, take prices: Prices) -> Cheapest {
   Cheapest { cost: costs.least_of(@root()), forest: kept else panic("some tree is the cheapest") }
 }
 
+// A phrase, and the cost of the cheapest whole tree that uses it.
+pub data RankedPhrase { phrase: Phrase, cost: Nat }
+
+// Lists each of the forest's phrases once, with the cost of the cheapest whole tree that uses it.
+// They're in order of that cost, then start, then end, then rule. It fails if any of them costs
+// less than 0.
+pub fn Forest.phrases_by_cost<E>(self, cost: fn(Phrase) -> Int fails E) -> List<RankedPhrase>
+    fails NegativeCost | E {
+  var entries = Costs.new(@layout, @prices(cost)).least_with_each_phrase().entry_list()
+  entries.sort_with((a, b) => {
+    by_cost = a.value.compare(b.value)
+    by_cost < 0 or (by_cost == 0 and reading_order(a.key) < reading_order(b.key))
+  })
+
+  entries.map(entry => RankedPhrase { phrase: @phrase_for(entry.key), cost: entry.value })
+}
+
+// This is Dijkstra's algorithm, from the root down. A node is settled at the cost of the cheapest
+// whole tree that goes through it, and taking one of its alternatives there adds that one's excess.
+fn Costs.least_with_each_phrase(self) -> Map<tree.Use, Nat> {
+  var found = Map<tree.Use, Nat>(), agenda = knuth.Agenda.new(@layout.nodes.size)
+  agenda.offer(0, @least_of(NodeId(0)))
+  while agenda.settle_next() is some(number) {
+    id = NodeId(number)
+    for alternative in @layout.alternatives(id) {
+      cost = knuth.known_cost(agenda.costs, number).add(@excess(id, alternative))
+      if @layout.premise(alternative.prefix) is some(child) { agenda.offer(child, cost) }
+      if @layout.premise(alternative.last) is some(child) { agenda.offer(child, cost) }
+
+      use = @layout.use_of(id, alternative) else continue
+      if found.get(use) is some(least) and least.compare(cost) <= 0 { continue }
+      found[use] = cost
+    }
+  }
+
+  found
+}
+
 // A filter may have copied a node, so a phrase is known by its rule and span, and not by its node.
 type Prices = Map<tree.Use, Int>
 

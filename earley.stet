@@ -29,6 +29,7 @@ pub type Tree = tree.Tree
 
 pub type RankedTrees = forest.RankedTrees
 pub type RankedTree = forest.RankedTree
+pub type RankedPhrase = forest.RankedPhrase
 pub type Cheapest = forest.Cheapest
 pub type NegativeCost = forest.NegativeCost
 

@@ -63,7 +63,7 @@ internal fn Agenda.new(fact_count: Size) -> Agenda {
   Agenda { costs: List.filled(fact_count, none), best_offers: List.filled(fact_count, none) }
 }
 
-internal fn Agenda.offer(edit self, fact: u32, take cost: Nat) {
+internal fn Agenda.offer(edit self, fact: u32, cost: Nat) {
   if @best_offers[fact] is some(best) and best.compare(cost) <= 0 { return }
   @best_offers[fact] = cost
   @offers.push(Offer { fact, cost }, is_cheaper)
