@@ -1,5 +1,5 @@
-import earley { Forest, Phrase, Place }
-import random
+import earley { Phrase, Place }
+import ./arbitrary { Arbitrary }
 import ./compare { described, listed, parse, walk }
 import ./model { Derivation, Model }
 import ./notation { forest_of }
@@ -43,35 +43,6 @@ data Stop {}
 
 test "a filter passes its closure's failure on" {
   expect forest_of("S -> a", "a").filter(_ => fail Stop {}) fails Stop {}
-}
-
-// An arbitrary filter with three contexts, which rejects about one phrase in ten.
-data Arbitrary { seed: Int }
-
-fn Arbitrary.pick(self, choices: Int, facts: [Int]) -> Int {
-  var mixed = i128(@seed)
-  for fact in facts { mixed = mixed * 16 + fact }
-  var rng = random.new(mixed)
-  rng.below(choices)
-}
-
-fn Arbitrary.apply(self, found: Forest?) -> Forest? {
-  (try found).filter_in_context(
-    0,
-    (context, place) => @pick(3, [context, place.rule, place.position, Int(place.is_last)]),
-    (context, phrase) => @pick(10, [context, phrase.rule, phrase.start, phrase.end]) > 0,
-  )
-}
-
-// The same filter, on one tree.
-fn Arbitrary.allows(self, context: Int, tree: Derivation) -> Bool {
-  for position, child in tree.children {
-    is_last = position == tree.children.size - 1
-    inner = @pick(3, [context, tree.rule, position, Int(is_last)])
-    if child is some(subtree) and not @allows(inner, subtree) { return false }
-  }
-
-  @pick(10, [context, tree.rule, tree.start, tree.end]) > 0
 }
 
 fn check_filters(grammar: Str, input: Str, seed: Int) {
