@@ -76,6 +76,11 @@ test "an empty phrase that's used twice is paid for twice" {
   expect all_costs(forest_of("S -> AAa; x: A ->; y: A ->", "a"), [0, 1, 3]) == "2 4 4 6"
 }
 
+test "a tie goes to the tree with fewer phrases, though it has more of the forest's nodes" {
+  forest = forest_of("S -> A; A -> B; B -> C; C -> D; D -> F; F -> a; S -> EEEEa; E ->", "a")
+  expect ranking(forest, "a", _ => 0) == ["0 (S (E) (E) (E) (E) a)", "0 (S (A (B (C (D (F a))))))"]
+}
+
 test "a tree doesn't wait for a vast one that ties with it" {
   expect written((try tiny_or_vast().trees_by_cost(_ => 0).first()).tree, "") == "(0)"
 }
