@@ -1,6 +1,6 @@
 // Inputs that can be made any size, for test/growth.py to count the work that each stage does.
 
-import earley { Forest, Grammar, Level, Parser, Rule, Symbol }
+import earley { Forest, Grammar, Level, Parser, Phrase, Rule, Symbol }
 
 // An input is `unit` repeated, and then `ending`. A rule is its head's letter and then its body.
 table Family  | rules: Str                               | unit: Str  | ending: Str {
@@ -17,7 +17,18 @@ table Family  | rules: Str                               | unit: Str  | ending: 
 }
 
 // Each stage but the first two starts from the forest.
-type Stage = feed | forest | filter | context | precedence | first_tree | count
+type Stage =
+  | feed
+  | forest
+  | filter
+  | context
+  | precedence
+  | first_tree
+  | first_ranked
+  | first_tied
+  | cheapest
+  | phrase_costs
+  | count
 
 fn same(token: u8, terminal: u8) -> Bool { token == terminal }
 
@@ -28,6 +39,8 @@ fn symbol(letter: u8) -> Symbol<u8> {
 fn can_be_ranked(rule: Rule<u8>) -> Bool {
   rule.body is [:nonterminal(_), _, ..] or rule.body is [_, .., :nonterminal(_)]
 }
+
+fn by_width(phrase: Phrase) -> Int { phrase.end - phrase.start }
 
 // Runs a stage and those that it needs. It returns a size, so that no work can be left out.
 pub fn run(family: Family, stage: Stage, repeats: Size) -> Size {
@@ -51,6 +64,10 @@ pub fn run(family: Family, stage: Stage, repeats: Size) -> Size {
       size_of(forest.filter_by_precedence(levels))
     }
     :first_tree => forest.trees().first()?.phrases().size else 0
+    :first_ranked => forest.trees_by_cost(by_width).first()?.tree.phrases().size else 0
+    :first_tied => forest.trees_by_cost(_ => 0).first()?.tree.phrases().size else 0
+    :cheapest => forest.keep_cheapest(_ => 1).forest.node_count()
+    :phrase_costs => forest.phrases_by_cost(by_width).size
     :count => if forest.count() is :finite(count) { count.bit_length() } else { 0 }
   }
 }

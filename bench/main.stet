@@ -1,6 +1,6 @@
 // Times each stage on large inputs, and checks the answers. Build it with optimization.
 
-import earley { Forest, Grammar, Level, Parser, Rule, Symbol }
+import earley { Forest, Grammar, Level, Parser, Phrase, Rule, Symbol }
 
 fn same(token: u8, terminal: u8) -> Bool { token == terminal }
 
@@ -34,6 +34,27 @@ fn check_one_tree(forest: Forest) {
   tree = timed("tree", () => forest.only_tree()) else panic("there should be one tree")
   text = timed("print", () => tree.bracketed(_ => "."))
   if text.count(".") != forest.node(forest.root()).end { panic("the tree should have each token") }
+  check_costs(forest, 1, "by width", by_width)
+}
+
+fn by_width(phrase: Phrase) -> Int { phrase.end - phrase.start }
+
+// Ranks so many trees, and checks that the three calls agree on the least cost. The largest forests
+// take over a minute together, so they're only ranked if the argument is `all`.
+fn check_costs(forest: Forest, count: Size, title: Str, cost: fn(Phrase) -> Int) {
+  if forest.alternative_count() > 2_000_000 and Env.args() is not ["all"] { return }
+
+  first =
+    timed("{title}, first tree", () => forest.trees_by_cost(cost).first() catch e { panic("{e}") })
+  kept = timed("{title}, cheapest", () => forest.keep_cheapest(cost) catch e { panic("{e}") })
+  phrases = timed("{title}, phrases", () => forest.phrases_by_cost(cost) catch e { panic("{e}") })
+  if first?.cost != kept.cost or phrases[0].cost != kept.cost { panic("the least costs differ") }
+  if count == 1 { return }
+
+  _ = timed(
+    "{title}, {count.with_commas()} trees",
+    () => forest.trees_by_cost(cost).get(count - 1) catch e { panic("{e}") },
+  ) else panic("there should be more trees")
 }
 
 fn main() {
@@ -77,6 +98,14 @@ fn main() {
   left = timed("precedence", () => named.filter_by_precedence(levels) catch e { panic("{e}") })
   check_one_tree(left else panic("precedence should leave a tree"))
 
+  senses = [rule("L", "LW"), rule("L", ""), rule("W", "a"), rule("W", "V"), rule("V", "a")]
+  check_costs(
+    parse("Two senses of each word", senses, "a".repeat(20_000)),
+    1000,
+    "by width",
+    by_width,
+  )
+
   for size in [100, 200, 400] {
     pairs = parse("Every bracketing", [rule("S", "SS"), rule("S", "a")], "a".repeat(size))
 
@@ -88,5 +117,7 @@ fn main() {
 
     Console.print("  {"{timed("count", () => pairs.count())}".size} digits")
     _ = timed("1,000 trees", () => pairs.trees().get(999)) else panic("there should be more trees")
+    check_costs(pairs, 1000, "by width", by_width)
+    check_costs(pairs, 1000, "all free", _ => 0)
   }
 }

@@ -9,7 +9,8 @@ import math
 import subprocess
 import sys
 
-LATER_STAGES = ["filter", "context", "precedence", "first_tree"]
+COST_STAGES = ["first_ranked", "first_tied", "cheapest", "phrase_costs"]
+LATER_STAGES = ["filter", "context", "precedence", "first_tree", *COST_STAGES]
 STAGES = ["feed", "forest", *LATER_STAGES, "count"]
 
 # For each family in bench/growth.stet: the smaller input's repeats, and the highest power of the
