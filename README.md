@@ -1,5 +1,5 @@
 # earley
-A Stet package that parses your tokens with any context-free grammar, including one with ambiguity, left recursion, empty rules or cycles. You feed it a token at a time, and it says which terminals can come next. At the end it gives you every derivation in a shared packed forest, which you can count, list, walk or prune with filters.
+A Stet package that parses your tokens with any context-free grammar, including one with ambiguity, left recursion, empty rules or cycles. You feed it a token at a time, and it says which terminals can come next. At the end it gives you every derivation in a shared packed forest, which you can count, list, walk, rank by cost or prune with filters.
 
 Add it to a project with `stet add DIR scope/earley`, where DIR is this folder.
 
@@ -61,6 +61,7 @@ demo/main.stet is a longer example, which completes and reads queries:
 | `forest.count()`, `is_ambiguous()` | Counts the trees without listing them: `:finite(n)`, of any size, or `:infinite`. |
 | `forest.trees()` | Gives each tree once, as you ask for it. If there are infinitely many, it never ends, but reaches any one of them in time. |
 | `forest.only_tree()` | Returns the tree, or none if there are several. |
+| `forest.trees_by_cost(cost)`, `keep_cheapest(cost)`, `phrases_by_cost(cost)` | Rank the readings. See [Costs](#costs). |
 | `forest.root()`, `node(id)`, `alternatives(id)`, `phrase(id, alternative)` | Walk the forest itself. forest.stet describes its layout. |
 | `tree.fold(of_token, of_phrase)` | Builds your own value from the leaves up. A token is given by its position, so keep your tokens. |
 | `tree.phrases()`, `bracketed(word)` | List a tree's phrases, or write it out. |
@@ -78,6 +79,69 @@ A filter returns a new forest, or none if no tree is left, and you can filter th
   - It goes by the grammar, and not by which other readings there are. So with several nonterminals it can reject a sentence's only reading. NOTES.md has an example.
 - **`forest.filter_in_context(top, child_context, keep)`** passes a value of your own down the tree, for a test that depends on what's above a phrase. tests/filters.tests uses it to give each `else` to the nearest `if`. On a forest with cycles, it never ends if `keep` passes in infinitely many contexts.
 
+## Costs
+To find the plausible readings, give each phrase a cost. It's an Int, and can depend on the rule and the span. A tree costs the sum over its phrases, including empty ones, and one that's used twice is paid for twice. Tokens are free. Totals are exact at any size, and are `big.Nat`s, as counts are.
+
+```stet
+import scope/earley { Grammar, Parser, Phrase, Rule, Symbol }
+
+// Each rule's head, body and probability. A word in small letters is a terminal.
+const english: List<(Text, Text, F64)> = [
+  ("S", "NP VP", 1.0),
+  ("VP", "saw NP", 0.7),
+  ("VP", "VP PP", 0.3),
+  ("NP", "NP PP", 0.2),
+  ("NP", "she", 0.4),
+  ("NP", "stars", 0.3),
+  ("NP", "telescopes", 0.1),
+  ("PP", "with NP", 1.0),
+]
+
+fn cost(phrase: Phrase) -> Int {
+  (_, _, probability) = english[phrase.rule]
+  (-probability.ln() * 1000.0).round().to_int() else panic("a probability is above 0")
+}
+
+fn symbol(word: Str) -> Symbol<Text> {
+  if word == word.lower_ascii() { :terminal(word) } else { :nonterminal(word) }
+}
+
+fn matches(word: Str, terminal: Text) -> Bool { word == terminal }
+
+fn main() {
+  rules = english.map(((head, body, _)) => Rule { head, body: body.words().map(symbol) })
+  words = "she saw stars with telescopes".words().list()
+  var parser = Parser.new(Grammar.new("S", rules), matches)
+  parser.feed_all(words)
+  forest = parser.forest() else return Console.print("that's not a whole sentence")
+
+  // 5984 (S (NP she) (VP (VP saw (NP stars)) (PP with (NP telescopes))))
+  // 6389 (S (NP she) (VP saw (NP (NP stars) (PP with (NP telescopes)))))
+  for reading in forest.trees_by_cost(cost) {
+    Console.print("{reading.cost} {reading.tree.bracketed(position => words[position])}")
+  }
+
+  best = forest.keep_cheapest(cost)
+  Console.print("{best.forest.count()} at {best.cost}")  // 1 at 5984
+
+  // These are only in the dearer reading:
+  // VP 1-5 at 6389
+  // NP 2-5 at 6389
+  for entry in forest.phrases_by_cost(cost) {
+    Phrase { head, start, end, .. } = entry.phrase
+    if entry.cost != best.cost { Console.print("{head} {start}-{end} at {entry.cost}") }
+  }
+}
+```
+
+**To turn a probability p into a cost,** multiply −ln p by a scale and round it, as `cost` does above. Multiplying probabilities then becomes adding costs, so the likeliest tree is the cheapest, and its probability is about exp(−total / scale). Rounding can be off by a half for each phrase, which may swap readings that are that close. A larger scale, such as a billion, takes no longer. Filter out a phrase whose probability is 0, since no cost stands for that.
+
+- **`forest.trees_by_cost(cost)`** gives each `tree` once with its `cost`, cheapest first, as you ask for it. Among equal costs the tree with fewer phrases is first, counting every use, and other ties come in the same order on every run. If there are infinitely many trees it never ends, but each next one arrives. **A cycle that costs nothing keeps dearer trees from ever coming,** since infinitely many are ahead of them. Give one of its phrases a cost if you want to see them.
+- **`forest.keep_cheapest(cost)`** is a filter that always leaves a tree. It returns the least `cost`, and a `forest` of all the trees that have it, whatever their size and even if they're infinitely many. You can use that like any other. The order of filters matters: precedence may reject all the cheapest trees, so apply it first.
+- **`forest.phrases_by_cost(cost)`** lists each `phrase` once, with the `cost` of the cheapest whole tree of this forest that uses it. Phrases are the same if their rule and span are. The order is by that cost, then start, then end, then the rule's position.
+
+Each call asks your function once about each phrase that's in some tree of this forest, and passes on its failure. Zero is allowed. If any cost is negative, the call fails with `NegativeCost` before giving anything, and that names the first such phrase by start, then end, then the rule's position.
+
 ## Speed
 Feeding takes at most cubic time and quadratic memory, and the forest takes at most cubic time and memory, counting a hash lookup as one step. Nothing recurses, so deep nesting is fine. Write a long list with left recursion, which is linear, since right recursion is quadratic. These times are from bench/main.stet:
 
@@ -87,6 +151,15 @@ Feeding takes at most cubic time and quadratic memory, and the forest takes at m
 | A right-recursive list | 5,000 | 0.5 s | 0.06 s | under 1 ms |
 | `S -> S S` and `S -> a` | 200 | 0.01 s | 0.04 s | 0.05 s |
 | The same | 400 | 0.06 s | 0.5 s | 0.8 s |
+
+The first ranked tree, keeping the cheapest and the list of phrases each take time and memory proportional to the size of the forest and of the answer, times a logarithm, however many trees there are or tie. That counts adding two totals as one step. Each later tree is written out whole, so on a long input the trees' own size is what takes the time.
+
+| Input | Alternatives | First tree | 1,000 trees | Cheapest | Phrases |
+|-|-:|-:|-:|-:|-:|
+| `S -> S S` and `S -> a`, 200 tokens | 1,353,400 | 0.5 s | 0.6 s | 0.3 s | 0.6 s |
+| The same, 400 tokens | 10,746,800 | 7 s | 7 s | 4 s | 10 s |
+| 20,000 words of two senses each | 100,001 | 0.05 s | 3 s | 0.05 s | 0.09 s |
+| Unambiguous arithmetic, 1,000,001 tokens | 2,375,003 | 5 s | | 4 s | 4 s |
 
 ## What's proved, and what's tested
 These are proved for every grammar and input, for calls that return. language.stet says what a derivation and a sentence are, and meaning.stet says which derivations a forest has.
@@ -103,7 +176,8 @@ The tests compare the package with slow models that share no code with it:
 - **Small cases,** of up to five tokens on awkward and random grammars. The models write out sentences and trees, and these are compared with the predictions, the forest, its count, its iterator and what a filter keeps. Where there are over 100 derivations, the comparison covers the small ones and the first that are listed.
 - **Large cases,** of up to 30 tokens, on the awkward grammars and on random ones with up to 16 rules, six nonterminals, four terminals and bodies of six symbols. They check the prediction at each token, and every node of the forest and its count, before and after a filter.
 - **Precedence** leaves the tree that a shunting-yard parser builds, on random expressions and levels, in a grammar of one nonterminal and in random layered ones. In random grammars of three nonterminals, with no empty rules or rules of one symbol, it keeps the trees that a model does, which judges one at a time.
+- **Costs,** chosen at random with many ties and zeros. On the small cases, before and after a filter, the ranking and the cheapest trees are compared with the trees that were written out. On those and on large cases, a model that walks the forest checks the costs and sizes of the first twelve trees, the whole list of phrases, which phrases are asked about and which negative one is named.
 
 Other tests compare precedence with itself on random grammars. Naming operands changes no grouping, nor does writing a rule with and without its optional symbols, and a tree is kept from a whole forest just when it's kept alone.
 
-The bounds on time and memory aren't proved, and nor is it proved that every call returns. test/growth.py counts the work of feeding, building the forest, each filter and finding the first tree, on ten grammars. It fails if doubling the input shows one of them growing faster than cubic, or faster than linear or quadratic where that's expected. It holds their memory and `count()`'s to the forest's bound, and feeding's to quadratic. It allows 0.25 in the exponent. `count()`'s work isn't bounded there, since its numbers grow with the input too: 200,000 words of two senses each take about a second, and five times as many take 25 times as long. Indexes and conversions that aren't proved safe are checked at run time.
+The bounds on time and memory aren't proved, and nor is it proved that every call returns. test/growth.py counts the work of feeding, building the forest, each filter, finding the first tree and each call on costs, on ten grammars. It fails if doubling the input shows one of them growing faster than cubic, or faster than linear or quadratic where that's expected. It holds their memory and `count()`'s to the forest's bound, and feeding's to quadratic. It allows 0.25 in the exponent. `count()`'s work isn't bounded there, since its numbers grow with the input too: 200,000 words of two senses each take about a second, and five times as many take 25 times as long. Indexes and conversions that aren't proved safe are checked at run time.
