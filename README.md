@@ -143,7 +143,7 @@ fn main() {
 Each call asks your function once about each phrase that's in some tree of this forest, and passes on its failure. Zero is allowed. If any cost is negative, the call fails with `NegativeCost` before giving anything, and that names the first such phrase by start, then end, then the rule's position.
 
 ## Speed
-Feeding takes at most cubic time and quadratic memory, and the forest takes at most cubic time and memory, counting a hash lookup as one step. Nothing recurses, so deep nesting is fine. Write a long list with left recursion, which is linear, since right recursion is quadratic. These times are from bench/main.stet:
+Feeding takes at most cubic time and quadratic memory, and the forest takes at most cubic time and memory, counting a hash lookup as one step. Nothing recurses, so deep nesting is fine. Write a long list with left recursion, which is linear, since right recursion is quadratic. These times are from bench/main.stet, which slow/costs.sh runs in full:
 
 | Input | Tokens | Feeding | Forest | Counting |
 |-|-:|-:|-:|-:|
@@ -162,12 +162,13 @@ The first ranked tree, keeping the cheapest and the list of phrases each take ti
 | Unambiguous arithmetic, 1,000,001 tokens | 2,375,003 | 5 s | | 4 s | 4 s |
 
 ## What's proved, and what's tested
-These are proved for every grammar and input, for calls that return. language.stet says what a derivation and a sentence are, and meaning.stet says which derivations a forest has.
+These are proved for every grammar and input, for calls that return. language.stet says what a derivation and a sentence are, and meaning.stet says which derivations a forest has and what they cost.
 - **Prediction.** `expected()` lists a terminal exactly when some sentence continues with it, and `is_complete()` is true exactly when the tokens are a sentence.
 - **Refusal.** A token is accepted exactly when it matches an expected terminal, and a refused one leaves the parser exactly as it was.
 - **The forest** has every derivation of the tokens exactly once, and nothing else, and its root spans all the tokens, filtered or not.
 - **Every node** of a forest, filtered or not, is part of some whole tree, and `is_ambiguous()` is true exactly when there's a second tree. That `count()` is right is only tested.
 - **A filter** never adds a derivation or repeats one. That it removes just those that fail your test is only tested.
+- **Keeping the cheapest.** Given the phrases' costs, no tree costs less than the cost that's returned, and the new forest has each tree of that cost exactly once, at least one of them, and nothing else. Collecting those costs from your function and refusing a negative one are only tested, as are `trees_by_cost` and `phrases_by_cost`.
 - **Precedence.** In an expression of any length whose operators are all ranked and of the form `E -> E op E`, the rule keeps a grouping exactly when each operand holds only tighter operators, or equal ones that associate to its side. It never keeps two groupings, and it keeps one unless a level is `:neither`. An operator with no rank is never rejected. Prefix and postfix operators, layered grammars, named operands, optional symbols, refusing bad levels, working out each rule's rank and operands, and applying the rule to a forest are only tested.
 
 The proofs about a forest stop at its nodes and their alternatives. `trees()`, `only_tree()`, `phrase()` and a tree's own calls are only tested, as are `feed_all`, `unproductive_names()` and the order of `expected()`. Generic code is proved for Int, and for the types and closures in demo/, bench/ and tests/instances.stet. If your program has claims of its own, its first `stet prove` may repeat some of these proofs, which takes about half a minute.

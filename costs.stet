@@ -30,21 +30,53 @@ pub fn Forest.keep_cheapest<E>(self, cost: fn(Phrase) -> Int fails E) -> Cheapes
 // A tree is among the cheapest exactly when it takes one of the cheapest alternatives at each node.
 fn Forest.cheapest_at(self, take prices: Prices) -> Cheapest {
   claim result.forest.is_part_of(self)
+  claim every derivation: Derivation {
+    if @has(derivation) {
+      spec cost = cost_of(derivation, old prices, @layout.nodes[0].start)
+      cost >= result.cost.value() and result.forest.has(derivation) == (cost == result.cost.value())
+    }
+  }
 
   costs = Costs.new(@layout, prices)
-  kept = @filter_alternatives(
-    true,
-    _ => true,
-    (_, id, alternative) => {
-      if costs.excess(id, alternative).is_zero() {
-        Children { prefix: true, last: true }
-      } else {
-        none
-      }
-    },
-  )
+  var builder = Builder.new(@root())
+  while builder.next_key() is some(id) {
+    invariant builder.root() == @root(), builder.ways.size == 0
+    invariant every row in builder.rows {
+      is_copied_row(@layout, row, same_node) and is_cheapest_row(costs, row)
+    }
 
-  Cheapest { cost: costs.least_of(@root()), forest: kept else panic("some tree is the cheapest") }
+    costs.add_cheapest_alternatives(id, edit builder)
+    node = @node(id)
+    spec row = Row { key: id, node, ways: builder.ways }
+    prove is_copied_row(@layout, row, same_node) and is_cheapest_row(costs, row)
+    builder.end_node(node)
+  }
+
+  // Every node keeps its cheapest tree, so unlike other filters this leaves no dead ends.
+  spec rows = builder.rows
+  kept = builder.finish()
+  proof rows_make_a_copy(@layout, rows, kept, same_node)
+  proof just_the_cheapest_are_kept(costs, rows, kept)
+  Cheapest { cost: costs.least_of(@root()), forest: Forest.new(@tables, kept) }
+}
+
+fn Costs.add_cheapest_alternatives(self, id: NodeId, edit builder: Builder<NodeId>) {
+  proved require builder.ways.size == 0
+  claim builder.is_at_same_node(old builder)
+  claim are_cheapest_ones(self, Int(id), originals(builder.ways, same_node), @layout.row(Int(id)))
+
+  for done, alternative in @layout.alternatives(id) {
+    spec chosen = originals(builder.ways, same_node)
+
+    invariant are_cheapest_ones(self, Int(id), chosen, @layout.row(Int(id))[..done])
+
+    proof judges_one_more(self, Int(id), done, chosen)
+    if @excess(id, alternative).is_zero() {
+      spec longer = chosen + [alternative]
+      builder.add(alternative.rule, alternative.prefix, alternative.last)
+      prove originals(builder.ways, same_node) == longer
+    }
+  }
 }
 
 // A phrase, and the cost of the cheapest whole tree that uses it.
@@ -121,9 +153,15 @@ fn Layout.use_of(self, id: NodeId, alternative: Alternative) -> tree.Use? {
 
 // `least` has the cost of each node's cheapest tree, and none for a token.
 type Costs { layout: read Layout, prices: Prices, least: List<Nat?> }
+  claim @layout.is_forest(), are_least(@layout, @prices, @least)
 
 fn Costs.new(layout: Layout, take prices: Prices) -> Costs {
-  least = layout.least_sums((id, alternative) => layout.price(prices, id, alternative))
+  proved require layout.is_forest()
+  claim identical(result.layout, layout), identical(result.prices, old prices)
+
+  clauses = layout.priced_clauses(prices)
+  least = knuth.solve(layout.nodes.size, clauses)
+  proof finds_the_least(layout, prices, clauses, least)
   Costs { layout, prices, least }
 }
 
@@ -131,26 +169,45 @@ fn Costs.least_of(self, id: NodeId) -> read Nat { knuth.known_cost(@least, u32(i
 
 // Returns how much dearer a node's cheapest tree gets if it has to begin with this alternative.
 fn Costs.excess(self, id: NodeId, alternative: Alternative) -> Nat {
+  claim (result.value() == 0) == @is_cheapest(Int(id), alternative)
+
   clause = @layout.priced_clause(id, alternative, @layout.price(@prices, id, alternative))
   clause.cost(@least).checked_sub(@least_of(id)) else panic("nothing is cheaper than the least")
 }
 
 fn Layout.price(self, prices: Prices, id: NodeId, alternative: Alternative) -> u64 {
+  claim result == own_price(self, prices, Int(id), alternative.rule)
+
   if @use_of(id, alternative) is some(use) { u64(prices[use]) } else { 0 }
 }
 
-// Returns the least sum of weights that each node's trees have. An alternative whose weight is none
-// isn't used.
-fn Layout.least_sums(self, weigh: fn(NodeId, Alternative) -> u64?) -> List<Nat?> {
+fn Layout.priced_clauses(self, prices: Prices) -> List<knuth.Clause> {
+  claim are_priced_clauses(self, prices, result)
+
   var clauses = List<knuth.Clause>()
   for id: NodeId, _ in @nodes {
-    for alternative in @alternatives(id) {
-      weight = weigh(id, alternative) else continue
-      clauses.push(@priced_clause(id, alternative, weight))
+    invariant every clause in clauses { is_priced_clause(self, prices, clause) }
+    invariant every earlier in 0..Int(id) {
+      every alternative in @row(earlier) {
+        has_clause_for(self, prices, clauses, earlier, alternative)
+      }
+    }
+
+    for done, alternative in @alternatives(id) {
+      invariant every clause in clauses { is_priced_clause(self, prices, clause) }
+      invariant every earlier in 0..Int(id) {
+        every other in @row(earlier) { has_clause_for(self, prices, clauses, earlier, other) }
+      }
+
+      invariant every at in 0..done {
+        has_clause_for(self, prices, clauses, Int(id), @row(Int(id))[at])
+      }
+
+      clauses.push(@priced_clause(id, alternative, @price(prices, id, alternative)))
     }
   }
 
-  knuth.solve(@nodes.size, clauses)
+  clauses
 }
 
 fn Layout.priced_clause(self, id: NodeId, alternative: Alternative, price: u64) -> knuth.Clause {

@@ -12,6 +12,7 @@ part listing
 part meaning
 part ranking
 part proofs/ambiguity
+part proofs/costs
 part proofs/filters
 part proofs/forest
 

@@ -1,4 +1,5 @@
-// Says which derivations a forest has, which is what its claims are about. None of it runs.
+// Says which derivations a forest has and what they cost, which is what its claims are about. None
+// of it runs.
 
 part of forest
 
@@ -152,4 +153,30 @@ spec fn Layout.goes_through(self, id: Int, derivation: Derivation, target: Int) 
           and alternative.last is some(last)
           and @goes_through(Int(last), inner, target)))
   }
+}
+
+// What a whole derivation costs if it begins at token `start`: the price of each phrase in it.
+spec fn cost_of(derivation: Derivation, prices: Prices, start: Int) -> Int {
+  decreases (derivation.weight(), 1)
+
+  price_of(prices, derivation.rule(), start, start + derivation.length())
+    + cost_inside(derivation, prices, start)
+}
+
+spec fn cost_inside(derivation: Derivation, prices: Prices, start: Int) -> Int {
+  decreases (derivation.weight(), 0)
+
+  match derivation {
+    :begin(_) => 0
+    :token(before) => cost_inside(before, prices, start)
+    :phrase(before, inner) => {
+      cost_inside(before, prices, start) + cost_of(inner, prices, start + before.length())
+    }
+  }
+}
+
+// The code panics where a price is missing, so the 0 here is never relied on.
+spec fn price_of(prices: Prices, rule: u32, start: Int, end: Int) -> Int {
+  if not (0 <= start < 1 << 32 and 0 <= end < 1 << 32) { return 0 }
+  prices.get(tree.Use { rule, start: u32(start), end: u32(end) }) else 0
 }

@@ -59,9 +59,7 @@ pub fn Forest.trees_by_cost<E>(self, cost: fn(Phrase) -> Int fails E) -> RankedT
 fn RankedTrees.new(source: Forest, take prices: Prices) -> RankedTrees {
   layout = source.layout
   costs = Costs.new(layout, prices)
-  sizes = layout.least_sums((id, alternative) => {
-    if costs.excess(id, alternative).is_zero() { layout.own_size(id) } else { none }
-  })
+  sizes = costs.fewest_phrases()
 
   // Every cycle has a phrase in it, so the smallest of the cheapest trees goes round none.
   var usual = SideTable<NodeId, Size?>.new()
@@ -81,6 +79,19 @@ fn RankedTrees.new(source: Forest, take prices: Prices) -> RankedTrees {
     usual,
     detours: SideTable.filled(layout.nodes, List<Detour>()),
   }
+}
+
+// This is the same search as for costs, among the cheapest alternatives and at 1 for each phrase.
+fn Costs.fewest_phrases(self) -> List<Nat?> {
+  var clauses = List<knuth.Clause>()
+  for id: NodeId, _ in @layout.nodes {
+    for alternative in @layout.alternatives(id) {
+      if not @excess(id, alternative).is_zero() { continue }
+      clauses.push(@layout.priced_clause(id, alternative, @layout.own_size(id)))
+    }
+  }
+
+  knuth.solve(@layout.nodes.size, clauses)
 }
 
 // Returns the number of phrases that a node adds to those of its children.

@@ -18,3 +18,14 @@ pub fn shallow_trees(forest: Forest) -> Forest? {
     },
   )
 }
+
+pub fn cheapest_trees(forest: Forest) -> Forest {
+  var asked = 0
+  kept = forest.keep_cheapest(phrase => {
+    asked += 1
+    Console.print("{asked}: {phrase.head}")
+    if asked > 99 { fail TooDeep {} } else { phrase.rule }
+  })
+
+  kept.forest
+}
