@@ -68,6 +68,7 @@ fn Costs.add_cheapest_alternatives(self, id: NodeId, edit builder: Builder<NodeI
   for done, alternative in @layout.alternatives(id) {
     spec chosen = originals(builder.ways, same_node)
 
+    // Of the alternatives so far, just the cheapest have been added.
     invariant are_cheapest_ones(self, Int(id), chosen, @layout.row(Int(id))[..done])
 
     proof judges_one_more(self, Int(id), done, chosen)
@@ -186,18 +187,8 @@ fn Layout.priced_clauses(self, prices: Prices) -> List<knuth.Clause> {
 
   var clauses = List<knuth.Clause>()
   for id: NodeId, _ in @nodes {
-    invariant every clause in clauses { is_priced_clause(self, prices, clause) }
-    invariant every earlier in 0..Int(id) {
-      every alternative in @row(earlier) {
-        has_clause_for(self, prices, clauses, earlier, alternative)
-      }
-    }
-
     for done, alternative in @alternatives(id) {
       invariant every clause in clauses { is_priced_clause(self, prices, clause) }
-      invariant every earlier in 0..Int(id) {
-        every other in @row(earlier) { has_clause_for(self, prices, clauses, earlier, other) }
-      }
 
       invariant every at in 0..done {
         has_clause_for(self, prices, clauses, Int(id), @row(Int(id))[at])

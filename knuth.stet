@@ -21,7 +21,6 @@ internal fn solve(fact_count: Size, clauses: [Clause]) -> List<Nat?> {
   // A clause waits for one premise at a time, so it's looked at three times at most.
   var waiting = List.filled(fact_count, List<Size>())
   loop {
-    invariant agenda.costs.size == fact_count, waiting.size == fact_count
     invariant is_justified(clauses, agenda.best_offers)
 
     // A clause that hasn't made its offer is due, or waits for a premise that isn't settled.

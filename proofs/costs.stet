@@ -52,9 +52,7 @@ proof fn cost_splits(
       + child_cost(layout, prices, alternative.prefix, before)
       + child_cost(layout, prices, alternative.last, inner)
 
-  alternative_fits(layout, id, alternative)
   if alternative.prefix is some(prefix) { covers_its_span(layout, Int(prefix), before) }
-  if alternative.last is some(last) { covers_its_span(layout, Int(last), inner) }
 }
 
 spec fn stands_for(
@@ -135,8 +133,6 @@ proof fn finds_the_least(layout: Layout, prices: Prices, clauses: [knuth.Clause]
   prove every id in 0..layout.nodes.size {
     if not layout.is_token(id) { has_tree_at(layout, prices, id, least_at(least, id)) }
   } by {
-    prove knuth.is_known(least, u32(id))
-    prove knuth.can_cost(clauses, u32(id), least_at(least, id))
     prove every argument: knuth.Argument {
       if argument.shows(clauses, u32(id)) { has_tree_at(layout, prices, id, argument.cost()) }
     } by {
@@ -164,7 +160,6 @@ proof fn no_tree_is_cheaper(
     if layout.gives(alternative, whole) { goal }
   } by {
     cost_splits(layout, prices, id, alternative, whole)
-    prove has_clause_for(layout, prices, clauses, id, alternative)
     if premise_for(layout, alternative.prefix) is some(child) {
       no_tree_is_cheaper(layout, prices, clauses, least, child, prefix_part(whole))
     }
@@ -195,7 +190,6 @@ proof fn argument_gives_a_tree(
       argument_gives_a_tree(layout, prices, clauses, child, second)
     }
 
-    prove is_priced_clause(layout, prices, clause)
     prove every alternative in layout.row(id) {
       if stands_for(layout, prices, clause, alternative) { goal }
     } by {
@@ -243,15 +237,6 @@ proof fn children_give_a_tree(
   )
   claim goal
 
-  alternative_fits(layout, id, alternative)
-  prove any before: Derivation {
-    is_child_tree(layout, prices, alternative.prefix, before, first)
-  }
-
-  prove any inner: Derivation {
-    is_child_tree(layout, prices, alternative.last, inner, second)
-  }
-
   prove every before: Derivation {
     every inner: Derivation {
       if is_child_tree(layout, prices, alternative.prefix, before, first)
@@ -260,7 +245,6 @@ proof fn children_give_a_tree(
       }
     }
   } by {
-    gives_joined(layout, id, alternative, before, inner)
     cost_splits(layout, prices, id, alternative, joined(layout, alternative, before, inner))
   }
 }
@@ -293,8 +277,6 @@ proof fn judges_one_more(costs: Costs, id: Int, done: Int, chosen: [Alternative]
 
   spec longer = if costs.is_cheapest(id, row[done]) { chosen + [row[done]] } else { chosen }
   claim are_cheapest_ones(costs, id, longer, row[..done + 1])
-
-  is_new_alternative(costs.layout, id, done)
 }
 
 spec fn is_cheapest_row(costs: Costs, row: Row<NodeId>) -> Bool {
@@ -341,7 +323,6 @@ proof fn just_the_cheapest_are_kept(costs: Costs, rows: [Row<NodeId>], kept: Lay
     }
   }
 
-  prove is_cheapest_copy(costs, kept, origins)
   copy_has_no_more(costs.layout, kept, origins)
   prove every id in 0..origins.size {
     every whole: Derivation {
@@ -351,6 +332,7 @@ proof fn just_the_cheapest_are_kept(costs: Costs, rows: [Row<NodeId>], kept: Lay
     copy_has_the_cheapest(costs, kept, origins, id, whole)
   }
 
+  // There are no dead ends, since every node has a tree at its least cost.
   prove every id in 0..origins.size { kept.is_token(id) or kept.is_alive(id) } by {
     origin = Int(origins[id])
     prove costs.layout.is_token(origin)
@@ -386,8 +368,6 @@ proof fn cheapest_splits(costs: Costs, id: Int, alternative: Alternative, whole:
   first = knuth.value_at(costs.least, premise_for(layout, alternative.prefix))
   second = knuth.value_at(costs.least, premise_for(layout, alternative.last))
   cost_splits(layout, costs.prices, id, alternative, whole)
-  prove child_cost(layout, costs.prices, alternative.prefix, prefix_part(whole)) >= first
-  prove child_cost(layout, costs.prices, alternative.last, last_part(whole)) >= second
   prove least_at(costs.least, id)
       <= own_price(layout, costs.prices, id, alternative.rule) + first + second by {
     children_give_a_tree(layout, costs.prices, id, alternative, first, second)
@@ -416,7 +396,6 @@ proof fn copy_has_the_cheapest(
     alternative = original(origins, row[at])
     alternative_is_copied(source, kept, origins, id, at)
     alternative_fits(source, origin, alternative)
-    prove costs.is_cheapest(origin, original_row(kept, origins, id)[at])
     if source.gives(alternative, whole) { cheapest_splits(costs, origin, alternative, whole) }
     if whole is :token(before) | :phrase(before, _) and row[at].prefix is some(prefix) {
       copy_has_the_cheapest(costs, kept, origins, Int(prefix), before)
