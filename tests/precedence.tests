@@ -195,6 +195,13 @@ test "an operand that can be empty stays an operand" {
   expect groupings(grammar, "n*+n", [level(:left, "+"), level(:left, "*")]) == ["[[n*]+n]"]
 }
 
+test "a name for an operand or for nothing is an operand, unlike a rule that's written twice" {
+  shared = "+: E -> E+E; E -> n; "
+  levels = [level(:right, "r"), level(:left, "+")]
+  expect groupings(shared + "r: E -> rV; V -> E; V ->", "r+n", levels).is_empty()
+  expect groupings(shared + "r: E -> rE; r: E -> r", "r+n", levels).size == 1
+}
+
 test "an operand that can be empty isn't looked past, even to another operand" {
   shared = "+: E -> E+E; E -> n; E ->; "
   levels = [level(:left, "+"), level(:right, "~")]
