@@ -1,7 +1,7 @@
 # Notes
 
 ## Open questions about the spec
-None.
+- **Does "a thousand trees in seconds" cover trees that are themselves huge?** It's taken not to, since each tree is written out whole, as `trees()` does. A thousand readings of 400,000 words, with 800,000 phrases in each, take about two minutes. To do much better, trees would have to share their parts.
 
 ## What must always hold
 1. The parser accepts exactly my grammar's sentences, whatever the grammar is.

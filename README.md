@@ -159,6 +159,7 @@ The first ranked tree, keeping the cheapest and the list of phrases each take ti
 | `S -> S S` and `S -> a`, 200 tokens | 1,353,400 | 0.5 s | 0.6 s | 0.3 s | 0.6 s |
 | The same, 400 tokens | 10,746,800 | 7 s | 7 s | 4 s | 10 s |
 | 20,000 words of two senses each | 100,001 | 0.05 s | 3 s | 0.05 s | 0.09 s |
+| The same, 400,000 words | 2,000,001 | 2 s | 120 s | 1.5 s | 2 s |
 | Unambiguous arithmetic, 1,000,001 tokens | 2,375,003 | 5 s | | 4 s | 4 s |
 
 ## What's proved, and what's tested
