@@ -18,14 +18,23 @@ pub data Summary { scores: List<Score> = [], phrases: Map<PhraseKey, Int> = Map(
 
 pub fn summarize(forest: Forest, price: fn(PhraseKey) -> Int) -> Summary {
   var known = List.filled(forest.node_count(), Summary {})
-  loop {
-    before = copy known
-    for number in reverse 0..known.size {
-      known[number] = summarize_node(forest, NodeId(number), known, price)
-    }
 
-    if known == before { return known[0] }
+  // No child is wider than its parent, so each width can be finished before the next.
+  ids = List.filled_by(known.size, number => NodeId(number))
+  for width in 0..=forest.node(forest.root()).end {
+    group = ids.filter(id => forest.node(id).end - forest.node(id).start == width)
+    var has_changed = true
+    while has_changed {
+      has_changed = false
+      for id in reverse group {
+        summary = summarize_node(forest, id, known, price)
+        if summary != known[Int(id)] { has_changed = true }
+        known[Int(id)] = summary
+      }
+    }
   }
+
+  known[0]
 }
 
 fn summarize_node(

@@ -135,6 +135,7 @@ test "the calls on costs agree with the models, in random grammars" (seed: u32) 
 }
 
 test "the calls on costs agree with the model on long sentences" (seed: u32) {
+  set_time_limit(120s)  // The model is slow on the most ambiguous of them.
   var rng = random.new(seed)
   (grammar, sentence) = large_sample(edit rng)
   check_summary(forest_of(grammar, sentence), Arbitrary { seed })
