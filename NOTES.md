@@ -1,7 +1,7 @@
 # Notes
 
 ## Open questions about the spec
-- **Does "a thousand trees in seconds" cover trees that are themselves huge?** It's taken not to, since each tree is written out whole, as `trees()` does. A thousand readings of 400,000 words, with 800,000 phrases in each, take about two minutes. To do much better, trees would have to share their parts.
+None.
 
 ## What must always hold
 1. The parser accepts exactly my grammar's sentences, whatever the grammar is.
@@ -16,17 +16,21 @@
 10. Keeping the cheapest keeps every tree of the least cost exactly once, and nothing else.
 11. A phrase's listed cost is that of some tree of the forest that uses it, and no tree that uses it costs less.
 12. The first ranked tree, keeping the cheapest and the list of phrases each take time and memory about proportional to the size of the forest and of the answer, up to a logarithm, however many trees there are or tie.
+13. A terminal that's off is never offered, and no tree uses it.
+14. With terminals off, rules 1 to 4 are about the derivations that use none of them, and their sentences. So the forest has each such derivation of the tokens exactly once, and a terminal that only leads to ones that are off isn't offered either.
+15. Switching terminals off never changes a rule's position or label, which levels are accepted, or how levels, filters and costs judge a tree.
 
 ## Other rules that a user would notice
 - A rule that's given twice, with the same label, is one rule. With different labels they're two, as two senses of a word would be.
 - A nonterminal with no rules derives nothing.
 - Every terminal is taken to have a token, since the parser can't see inside the user's function.
 - Right recursion may take quadratic time and memory.
-- `expected()` lists terminals in the order that the rules first mention them.
+- `expected()` lists terminals in the order that the whole grammar's rules first mention them, whatever is off.
+- The user's function is never asked whether a token matches a terminal that's off.
 - If `feed_all` meets a token that's refused, the tokens before it stay accepted.
 - Trees come in the same order on every run, but that order isn't by size or by rule.
 - A tree names a repeated rule by its first position.
-- An end of a rule is an operand only if it leads back to the rule's head: directly, or through other rules' symbols at that same end, past any that are optional. Precedence only applies to operands. Rules that can never be finished don't count.
+- An end of a rule is an operand only if it leads back to the rule's head: directly, or through other rules' symbols at that same end, past any that are optional. Precedence only applies to operands. Rules that can never be finished don't count, but one that only needs a terminal that's off does.
 - In each tree, precedence looks past the optional symbols at either end of a rule that cover no tokens there, ranked rule or not. One that's present hides what's behind it. Where just one symbol is left, the phrase only renames it, and has no rank.
 - A symbol that can be empty is optional, unless it's an operand. It's one if it can be a phrase of its rule's head and nothing more. It's also one if it leads back, it can have an operator at its other end to compete for it, and it's the innermost symbol at its end that leads back, or rules of one symbol link it with that. So in `if E then E Else`, Else is optional and E isn't.
 - A rule of one symbol that leads back at either end names an operand, and precedence sees through it on both sides, even if its head has other rules. But a head is a layer if one of its rules has the head, or a name for it, at one end, and at the other a symbol that rules of one symbol link with it. Precedence only sees through a layer's rule of one symbol at an end where that leads back.
