@@ -54,15 +54,21 @@ pub type Parser<Token, Terminal: Key + Copy + Owned> {
 }
   claim has_no_repeats(@terminals)
 
-// A token may match several terminals, and the parser then follows all of them.
+// A token may match several terminals, and the parser then follows all of them. The terminals in
+// `off` are switched off for this parse, so only sentences and derivations without them count.
 pub fn Parser.new(
   language: Grammar<Terminal>,
   take matches: fn(Token, Terminal) -> Bool,
+  off: [Terminal] = [],
 ) -> Parser<Token, Terminal> {
   claim result.token_count() == 0, result.input().size == 0
-  claim result.rules() == language.tables.rules, identical(result.terminals, language.terminals)
+  claim identical(result.terminals, language.terminals)
+  claim if off.is_empty() { result.rules() == language.tables.rules }
 
-  Parser { terminals: language.terminals, matches, chart: Chart.new(language.tables) }
+  numbers = language.numbers_of(off)
+  whole = language.tables
+  dialect = if numbers.is_empty() { whole } else { Frozen.of(whole.without(numbers)) }
+  Parser { terminals: language.terminals, matches, chart: Chart.new(dialect) }
 }
 
 // Returns the number of tokens that have been accepted.

@@ -80,6 +80,19 @@ pub fn Grammar.unproductive_names(self) -> List<Text> {
   @tables.nonterminals.filter(each => each.first_slots.is_empty()).map(each => each.name)
 }
 
+// Returns the numbers of those of these terminals that some rule mentions.
+internal fn Grammar.numbers_of(self, terminals: [Terminal]) -> Set<u32> {
+  var numbers = Set<u32>()
+  if terminals.is_empty() { return numbers }
+
+  wanted = Set.of(terminals)
+  for number, terminal in @terminals {
+    if wanted.has(terminal) { numbers.add(u32(number)) }
+  }
+
+  numbers
+}
+
 spec fn Grammar.names(self) -> [Text] { @tables.nonterminals.map(each => each.name) }
 
 spec fn is_rule_for<Terminal: Key + Copy + Owned>(

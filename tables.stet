@@ -9,7 +9,9 @@ import ./language { Derivation, can_derive, is_rule }
 internal const start_symbol: u32 = 0
 
 internal type Symbol = terminal(u32) | nonterminal(u32)
-internal data Rule { head: u32, body: List<Symbol>, label: Text }
+
+// A rule is off if one of its terminals is. It keeps its position, but no derivation uses it.
+internal data Rule { head: u32, body: List<Symbol>, label: Text, is_off: Bool = false }
 
 // A place in a rule, after `dot` of its symbols. A rule's slots are numbered one after another, so
 // adding 1 to a slot's number moves it past `next`, which is none at the rule's end.
@@ -19,8 +21,9 @@ internal data Nonterminal {
   name: Text,
   is_nullable: Bool,
 
-  // The first slot of each of its rules, apart from repeats and those that can never be finished.
-  // Leaving those out is what makes predictions exact: every item can then lead to a sentence.
+  // The first slot of each of its rules, apart from repeats and those that are off or can never be
+  // finished. Leaving those out is what makes predictions exact: every item can then lead to a
+  // sentence.
   first_slots: List<u32>,
 }
 
@@ -71,12 +74,25 @@ internal fn Tables.new(names: [Text], take rules: List<Rule>) -> Tables {
 
     proof slot_neighbors(rules, slots, number)
     rule = rules[slot.rule]
-    if slot.dot == 0 and can_finish(rule, productive) and seen.add(rule) {
+    if slot.dot == 0 and not rule.is_off and can_finish(rule, productive) and seen.add(rule) {
       nonterminals[rule.head].first_slots.push(u32(number))
     }
   }
 
   Tables { nonterminals, rules, slots }
+}
+
+// Returns the tables for a dialect that lacks these terminals. They're worked out afresh, since a
+// rule that has none of them may still need one in order to finish.
+internal fn Tables.without(self, off: Set<u32>) -> Tables {
+  rules = @rules.map(rule => {
+    Rule {
+      ..rule,
+      is_off: rule.body.any(symbol => symbol is :terminal(number) and off.has(number)),
+    }
+  })
+
+  Tables.new(@nonterminals.map(each => each.name), rules)
 }
 
 fn slots_of(rules: [Rule]) -> List<Slot> {
@@ -124,7 +140,7 @@ fn clauses_of(count: Size, rules: [Rule], slots: [Slot], with_terminals: Bool) -
   var clauses = List<Clause>()
   for number, slot in slots {
     rest = u32(count + number)
-    if slot.dot == 0 {
+    if slot.dot == 0 and not rules[slot.rule].is_off {
       clauses.push(Clause { conclusion: rules[slot.rule].head, first: rest })
     }
 

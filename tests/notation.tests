@@ -29,12 +29,12 @@ pub fn grammar_of(text: Str) -> Grammar<Char> {
 // The token ? matches every terminal, so that tests cover tokens with several readings.
 pub fn fits(token: Char, terminal: Char) -> Bool { token == terminal or token == '?' }
 
-pub fn parser_after(grammar: Str, input: Str) -> Parser<Char, Char> {
-  var parser = Parser.new(grammar_of(grammar), fits)
+pub fn parser_after(grammar: Str, input: Str, off: Str = "") -> Parser<Char, Char> {
+  var parser = Parser.new(grammar_of(grammar), fits, off.char_list())
   parser.feed_all(input.char_list())
   parser
 }
 
-pub fn forest_of(grammar: Str, input: Str) -> Forest {
-  parser_after(grammar, input).forest() else panic("{input} should be a sentence of {grammar}")
+pub fn forest_of(grammar: Str, input: Str, off: Str = "") -> Forest {
+  parser_after(grammar, input, off).forest() else panic("{input} should be a sentence of {grammar}")
 }
