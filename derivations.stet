@@ -9,7 +9,7 @@ import ./forest { Alternative, Builder, Forest, Layout, Node, Row, Way, is_way, 
 import ./items { covers, is_item }
 import ./language { Derivation }
 import ./numbering { has_no_repeats }
-import ./tables { first_slot, slot_describes, slot_neighbors, slot_of, start_symbol }
+import ./tables { Tables, first_slot, slot_describes, slot_neighbors, slot_of, start_symbol }
 
 // A prefix is known by the slot that follows it.
 type Subject = token | nonterminal(u32) | prefix(u32)
@@ -22,9 +22,11 @@ type Reader { source: read Chart, under_way: Set<(Item, u32)> }
     }
   }
 
-internal fn forest_of(source: Chart) -> Forest {
+// The chart may be a dialect's, but the forest gets the whole grammar's tables, so that precedence
+// judges a tree in the same way whatever is off.
+internal fn forest_of(source: Chart, whole: Frozen<Tables>) -> Forest {
   require source.is_complete()
-  claim identical(result.tables, source.tables), result.layout.covers(source.token_count())
+  claim identical(result.tables, whole), result.layout.covers(source.token_count())
   claim every derivation: Derivation {
     result.has(derivation) == derivation.parses(source.tables.rules, source.input)
   }
@@ -45,7 +47,7 @@ internal fn forest_of(source: Chart) -> Forest {
   spec rows = builder.rows
   layout = builder.finish()
   proof rows_have_every_derivation(source, rows, layout)
-  Forest.new(source.tables, layout)
+  Forest.new(whole, layout)
 }
 
 fn Reader.expand(self, span: Span, edit builder: Builder<Span>) -> Node {

@@ -9,7 +9,7 @@ import ./grammar
 import ./language { Derivation, begins_sentence, is_sentence }
 import ./numbering { has_no_repeats }
 import ./precedence
-import ./tables
+import ./tables { Tables }
 import ./tree
 
 pub type Symbol<Terminal: Owned> = grammar.Symbol<Terminal>
@@ -50,6 +50,9 @@ Refused is Shown {
 pub type Parser<Token, Terminal: Key + Copy + Owned> {
   terminals: Frozen<List<Terminal>>,
   matches: fn(Token, Terminal) -> Bool,
+
+  // The grammar's tables, with nothing off. The chart has the dialect's.
+  whole: Frozen<Tables>,
   chart: Chart,
 }
   claim has_no_repeats(@terminals)
@@ -68,7 +71,7 @@ pub fn Parser.new(
   numbers = language.numbers_of(off)
   whole = language.tables
   dialect = if numbers.is_empty() { whole } else { Frozen.of(whole.without(numbers)) }
-  Parser { terminals: language.terminals, matches, chart: Chart.new(dialect) }
+  Parser { terminals: language.terminals, matches, whole, chart: Chart.new(dialect) }
 }
 
 // Returns the number of tokens that have been accepted.
@@ -135,7 +138,7 @@ pub fn Parser.forest(self) -> Forest? {
     }
   }
 
-  if @is_complete() { derivations.forest_of(@chart) } else { none }
+  if @is_complete() { derivations.forest_of(@chart, @whole) } else { none }
 }
 
 // The claims are about rules and terminals as Grammar.new numbers them.

@@ -4,8 +4,8 @@ import earley { Alternative, Forest, NodeId, Parser, Tree }
 import ./model { Derivation }
 import ./notation { fits, grammar_of }
 
-pub fn parse(grammar: Str, input: Str) -> Forest? {
-  var parser = Parser.new(grammar_of(grammar), fits)
+pub fn parse(grammar: Str, input: Str, off: Str = "") -> Forest? {
+  var parser = Parser.new(grammar_of(grammar), fits, off.char_list())
   parser.feed_all(input.char_list()) catch _ { return none }
   parser.forest()
 }

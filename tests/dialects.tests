@@ -1,6 +1,7 @@
 // Parses with some of a grammar's terminals switched off.
 
-import earley { Grammar, Parser, Refused, Rule, Symbol }
+import earley { Grammar, Level, Parser, Refused, Rule, Symbol }
+import ./groupings { groupings, level }
 import ./notation { forest_of, parser_after }
 
 // Each rule's head, body and label.
@@ -112,4 +113,32 @@ test "the user's function isn't asked about a terminal that's off" {
   var parser = Parser.new(queries(), panics_at_limit, off: ["limit"])
   parser.feed_all("select id from id where id".words().list())
   expect parser.is_complete()
+}
+
+test "a level may list an operator that's off" {
+  input = "select id from id where id = num and id = num"
+  forest = try query_after(input, off: ["like"]).forest()
+  expect "{forest.count()}" == "5"
+
+  kept = try forest.filter_by_precedence([
+    Level { associativity: :left, labels: ["and"] },
+    Level { associativity: :neither, labels: ["eq", "like"] },
+  ])
+
+  words = input.words().list()
+  expect (try kept.only_tree()).bracketed(position => words[position])
+    == "(Q select id from id (W where (E (E (E id) = (E num)) and (E (E id) = (E num)))) (L))"
+}
+
+test "an operand that only leads back through a rule that's off is still an operand" {
+  grammar = "+: E -> A+E; E -> n; A -> n; A -> ExE"
+  off = each("", "x")
+  expect groupings(grammar, "n+n+n", [level(:left, "+")], off).is_empty()
+  expect groupings(grammar, "n+n+n", [level(:right, "+")], off) == ["[n+[n+n]]"]
+}
+
+test "a layer whose operator is off is still a layer" {
+  grammar = "E -> E+T; E -> T; *: T -> T*F; T -> F; ~: F -> ~E; F -> n"
+  expect groupings(grammar, "~n*n", [level(:left, "*"), level(:right, "~")], off: each("", "+"))
+    == ["[[~n]*n]", "[~[n*n]]"]
 }

@@ -10,8 +10,8 @@ pub fn level(associativity: Associativity, labels: Str) -> Level {
 
 // Returns each tree that's kept, with brackets around each phrase that has several parts. A
 // part that covers no tokens doesn't count.
-pub fn groupings(grammar: Str, input: Str, levels: [Level]) -> List<Text> {
-  kept = forest_of(grammar, input).filter_by_precedence(levels) else return []
+pub fn groupings(grammar: Str, input: Str, levels: [Level], off: Str = "") -> List<Text> {
+  kept = forest_of(grammar, input, off).filter_by_precedence(levels) else return []
   if kept.count() is :infinite { return ["infinitely many"] }
   kept.trees().map(tree => grouping(tree, input)).sorted()
 }

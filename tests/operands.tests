@@ -256,3 +256,13 @@ test "whether a tree is kept doesn't depend on the forest's other trees" (seed: 
     }
   }
 }
+
+test "switching off the terminals that a sentence lacks never changes its groupings" (seed: u32) {
+  var rng = random.new(seed)
+  var sample = mixed_sample(edit rng)
+  if rng.chance(0.5) { sample = sample.with_optional_symbols(edit rng).0 }
+  for input in sample.sentences(edit rng) {
+    off = ["+", "*", "~", "!", "a", "b", "c", "d"].filter(sign => not input.contains(sign)).join("")
+    expect groupings(sample.grammar, input, sample.levels, off) == sample.groupings_of(input)
+  }
+}
