@@ -6,9 +6,9 @@ import ./samples { all_inputs, awkward_grammars, random_grammar }
 
 const most_trees = 50
 
-fn check_forest(grammar: Str, input: Str) {
-  slow = Model.new(grammar, input)
-  found = parse(grammar, input)
+fn check_forest(grammar: Str, input: Str, off: Str = "") {
+  slow = Model.new(grammar, input, off)
+  found = parse(grammar, input, off)
   expect described(walk(found, slow.budget())) == described(slow.derivations(slow.budget()))
   expect (found is none) == (slow.count() == 0)
 
@@ -35,5 +35,21 @@ test "a random grammar's forests have exactly its derivations" (seed: u32) {
   grammar = random_grammar(seed)
   for input in ["", "?", "??", "???", "????", "?????", "a?b", "ba?a"] {
     check_forest(grammar, input)
+  }
+}
+
+test "an awkward grammar's dialects have exactly the derivations that use nothing that's off" {
+  grammar = awkward_grammars[each(0..awkward_grammars.size)]
+  off = each("a", "b", "ab")
+  for input in all_inputs("ab?", 3) { check_forest(grammar, input, off) }
+  check_forest(grammar, "?????", off)
+}
+
+test "a random grammar's dialects have exactly the derivations that use nothing that's off" (
+  seed: u32,
+) {
+  grammar = random_grammar(seed)
+  for off in ["a", "b", "ab"] {
+    for size in 0..=5 { check_forest(grammar, "?".repeat(size), off) }
   }
 }

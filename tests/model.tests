@@ -19,10 +19,21 @@ pub fn Derivation.describe(self) -> Text {
 data Goal { name: Text, start: Int, end: Int }
 data Way { rule: Int, parts: List<Goal?> }
 
-pub type Model { rules: List<Rule<Char>>, input: List<Char>, ways: Map<Goal, List<Way>> }
+pub type Model {
+  rules: List<Rule<Char>>,
+  input: List<Char>,
+  off: List<Char>,
+  ways: Map<Goal, List<Way>>,
+}
 
-pub fn Model.new(grammar: Str, input: Str) -> Model {
-  var model = Model { rules: rules_of(grammar), input: input.char_list(), ways: Map() }
+pub fn Model.new(grammar: Str, input: Str, off: Str = "") -> Model {
+  var model = Model {
+    rules: rules_of(grammar),
+    input: input.char_list(),
+    off: off.char_list(),
+    ways: Map(),
+  }
+
   loop {
     ways = model.ways_from_known_goals()
     if ways == model.ways { return model }
@@ -53,6 +64,7 @@ fn Model.cuts(self, symbols: [Symbol<Char>], start: Int, end: Int) -> List<List<
   for middle in start..=end {
     var part: Goal? = none
     match first {
+      :terminal(letter) if @off.has(letter) => continue
       :terminal(letter) => if middle != start + 1 or not fits(@input[start], letter) { continue }
       :nonterminal(name) => part = Goal { name, start, end: middle }
     }

@@ -10,7 +10,7 @@ import ./spans { Spans }
 const longest_input = 4
 
 // Returns the first few terminals of every sentence: one more than any input has.
-fn sentence_beginnings(rules: [Rule<Char>]) -> Set<Text> {
+fn sentence_beginnings(rules: [Rule<Char>], off: [Char]) -> Set<Text> {
   var known = Map<Text, Set<Text>>(), has_grown = true
   while has_grown {
     has_grown = false
@@ -18,6 +18,7 @@ fn sentence_beginnings(rules: [Rule<Char>]) -> Set<Text> {
       var strings = Set<Text>.of([""])
       for symbol in rule.body {
         strings = joined(strings, match symbol {
+          :terminal(letter) if off.has(letter) => Set<Text>()
           :terminal(letter) => Set.of(["{letter}"])
           :nonterminal(name) => known.get(name) else Set<Text>()
         })
@@ -63,9 +64,9 @@ fn check_from(parser: Parser<Char, Char>, candidates: [Text]) {
   }
 }
 
-fn check_grammar(grammar: Str) {
-  sentences = sentence_beginnings(rules_of(grammar)).into_list()
-  check_from(Parser.new(grammar_of(grammar), fits), sentences)
+fn check_grammar(grammar: Str, off: Str = "") {
+  sentences = sentence_beginnings(rules_of(grammar), off.char_list()).into_list()
+  check_from(Parser.new(grammar_of(grammar), fits, off.char_list()), sentences)
 }
 
 test "awkward grammars predict what their sentences go on with" {
@@ -76,16 +77,30 @@ test "random grammars predict what their sentences go on with" (seed: u32) {
   for variation in 0..8 { check_grammar(random_grammar(Int(seed) * 8 + variation)) }
 }
 
+test "awkward grammars' dialects predict what their sentences go on with" {
+  for grammar in awkward_grammars {
+    for off in ["a", "b", "ab"] { check_grammar(grammar, off) }
+  }
+}
+
+test "random grammars' dialects predict what their sentences go on with" (seed: u32) {
+  for variation in 0..8 {
+    for off in ["a", "b", "bzab"] {
+      check_grammar(random_grammar(Int(seed) * 8 + variation), off)
+    }
+  }
+}
+
 // Feeds a sentence, with stray tokens among its own, and checks the parser at each one.
-fn check_long_input(grammar: Str, sentence: Str) {
+fn check_long_input(grammar: Str, sentence: Str, off: Str = "") {
   rules = rules_of(grammar)
   mentions = rules
     .flat_map(rule => rule.body)
     .filter_map(symbol => if symbol is :terminal(letter) { letter } else { none })
   as_mentioned = Set<Char>.of(mentions).into_list()
-  var parser = Parser.new(grammar_of(grammar), fits), fed = ""
+  var parser = Parser.new(grammar_of(grammar), fits, off.char_list()), fed = ""
   for token in sentence.chars {
-    wanted = as_mentioned.filter(next => Spans.new(rules, "{fed}{next}").begins_sentence())
+    wanted = as_mentioned.filter(next => Spans.new(rules, "{fed}{next}", off).begins_sentence())
     expect parser.expected() == wanted
 
     for stray in "abcd".char_list().filter(letter => not wanted.has(letter)) {
@@ -94,7 +109,7 @@ fn check_long_input(grammar: Str, sentence: Str) {
 
     parser.feed(token)
     fed.push_char(token)
-    expect parser.is_complete() == Spans.new(rules, fed).is_sentence()
+    expect parser.is_complete() == Spans.new(rules, fed, off).is_sentence()
   }
 }
 
@@ -109,4 +124,11 @@ test "large grammars predict exactly, all through a long input" (seed: u32) {
   var rng = random.new(seed)
   (grammar, sentence) = large_sample(edit rng)
   check_long_input(grammar, sentence)
+}
+
+test "large grammars' dialects predict exactly, all through a long input" (seed: u32) {
+  var rng = random.new(seed)
+  off = ["a", "b", "c", "db"][rng.below(4)]
+  (grammar, sentence) = large_sample(edit rng, off)
+  check_long_input(grammar, sentence, off)
 }

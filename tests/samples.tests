@@ -33,11 +33,12 @@ pub fn random_grammar(seed: Int) -> Text {
   rules.join("; ")
 }
 
-// Returns a large grammar, and one of its sentences that has 15 to 30 tokens.
-pub fn large_sample(edit rng: random.Rng) -> (Text, Text) {
+// Returns a large grammar, and one of its sentences that has 15 to 30 tokens and needs none of the
+// terminals in `off`.
+pub fn large_sample(edit rng: random.Rng, off: Str = "") -> (Text, Text) {
   loop {
     grammar = large_grammar(edit rng)
-    sentence = long_sentence(edit rng, grammar)
+    sentence = long_sentence(edit rng, grammar, off)
     if sentence.size >= 15 { return (grammar, sentence) }
   }
 }
@@ -57,19 +58,21 @@ const longest_sentence = 30
 
 // Returns the longest of several random sentences, with a ? for some of its tokens. It's empty if
 // none was found.
-pub fn long_sentence(edit rng: random.Rng, grammar: Str) -> Text {
+pub fn long_sentence(edit rng: random.Rng, grammar: Str, off: Str = "") -> Text {
   rules = rules_of(grammar)
+  allowed =
+    rules.filter(rule => not off.char_list().any(letter => rule.body.has(:terminal(letter))))
   var best = ""
   for _ in 0..40 {
-    sentence = random_sentence(edit rng, rules) else continue
+    sentence = random_sentence(edit rng, rules[0].head, allowed) else continue
     if sentence.size > best.size { best = sentence }
   }
 
   best
 }
 
-fn random_sentence(edit rng: random.Rng, rules: [Rule<Char>]) -> Text? {
-  var sentence = "", pending: List<Symbol<Char>> = [:nonterminal(rules[0].head)]
+fn random_sentence(edit rng: random.Rng, start: Str, rules: [Rule<Char>]) -> Text? {
+  var sentence = "", pending: List<Symbol<Char>> = [:nonterminal(start)]
   for _ in 0..10 * longest_sentence {
     match pending.pop() else return sentence {
       :terminal(letter) => sentence.push_char(if rng.chance(0.3) { '?' } else { letter })

@@ -11,10 +11,21 @@ pub type Positions = u64
 
 pub fn only(position: Int) -> Positions { u64(1) << position }
 
-pub type Spans { rules: List<Rule<Char>>, input: List<Char>, ends: List<[Positions; 26]> }
+pub type Spans {
+  rules: List<Rule<Char>>,
+  input: List<Char>,
+  off: List<Char>,
+  ends: List<[Positions; 26]>,
+}
 
-pub fn Spans.new(rules: [Rule<Char>], input: Str) -> Spans {
-  var spans = Spans { rules, input: input.char_list(), ends: List.filled(input.size + 2, [0; 26]) }
+pub fn Spans.new(rules: [Rule<Char>], input: Str, off: Str) -> Spans {
+  var spans = Spans {
+    rules,
+    input: input.char_list(),
+    off: off.char_list(),
+    ends: List.filled(input.size + 2, [0; 26]),
+  }
+
   for start in reverse 0..spans.ends.size {
     loop {
       before = spans.ends[start]
@@ -49,6 +60,7 @@ fn Spans.after(self, symbols: [Symbol<Char>], start: Int) -> Positions {
 fn Spans.after_one(self, symbol: Symbol<Char>, start: Int) -> Positions {
   match symbol {
     :nonterminal(name) => @ends[start][number(name)]
+    :terminal(letter) if @off.has(letter) => 0
     :terminal(_) if start >= @input.size => only(@input.size + 1)
     :terminal(letter) => if fits(@input[start], letter) { only(start + 1) } else { 0 }
   }
