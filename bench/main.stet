@@ -20,9 +20,9 @@ fn timed<T>(stage: Str, work: fn() -> T) -> T {
   result
 }
 
-fn parse(title: Str, rules: [Rule<u8>], input: Str) -> Forest {
+fn parse(title: Str, rules: [Rule<u8>], input: Str, off: Str = "") -> Forest {
   Console.print("{title}, {input.size.with_commas()} tokens")
-  var parser = Parser.new(Grammar.new(rules[0].head, rules), same)
+  var parser = Parser.new(Grammar.new(rules[0].head, rules), same, off)
   timed("feed", () => parser.feed_all(input) catch e { panic("{e}") })
   forest = timed("forest", () => parser.forest()) else panic("the input is a sentence")
   Console.print("  {forest.alternative_count().with_commas()} alternatives")
@@ -57,7 +57,26 @@ fn check_costs(forest: Forest, count: Size, title: Str, cost: fn(Phrase) -> Int)
   ) else panic("there should be more trees")
 }
 
+fn same_keyword(token: Int, terminal: Int) -> Bool { token == terminal }
+
+// Each keyword is a sentence, and the odd ones are switched off.
+fn check_large_dialect(size: Size) {
+  Console.print("{size.with_commas()} keywords")
+  keywords = List.filled_by(size, number => Int(number))
+  rules = keywords.map(keyword => Rule<Int> { head: "S", body: [:terminal(keyword)] })
+  odd = keywords.filter(keyword => keyword % 2 == 1)
+  grammar = timed("grammar", () => Grammar.new("S", rules))
+  whole = timed("start with nothing off", () => Parser.new(grammar, same_keyword))
+  dialect = timed("start with half off", () => Parser.new(grammar, same_keyword, off: odd))
+  if whole.expected() != keywords { panic("every keyword should be offered") }
+  if dialect.expected() != keywords.filter(keyword => keyword % 2 == 0) {
+    panic("just the even keywords should be offered")
+  }
+}
+
 fn main() {
+  check_large_dialect(200_000)
+
   layered = [
     rule("E", "E+T"),
     rule("E", "T"),
@@ -68,6 +87,7 @@ fn main() {
   ]
 
   check_one_tree(parse("Arithmetic", layered, "n*(n+n)+".repeat(125_000) + "n"))
+  check_one_tree(parse("Arithmetic with * off", layered, "n+(n+n)+".repeat(125_000) + "n", "*"))
   check_one_tree(parse("Nesting", layered, "(".repeat(100_000) + "n" + ")".repeat(100_000)))
   check_one_tree(parse("Right recursion", [rule("L", "aL"), rule("L", "")], "a".repeat(5000)))
 
