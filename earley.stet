@@ -6,10 +6,12 @@ import ./chart { Chart }
 import ./derivations
 import ./forest
 import ./grammar
-import ./language { Derivation, begins_sentence, is_sentence }
+import ./language {
+  Derivation, begins_sentence, begins_sentence_without, is_sentence, is_sentence_without,
+}
 import ./numbering { has_no_repeats }
 import ./precedence
-import ./tables { Tables }
+import ./tables { Tables, dialect_is_exact, is_dialect, off_never_comes_next }
 import ./tree
 
 pub type Symbol<Terminal: Owned> = grammar.Symbol<Terminal>
@@ -54,8 +56,12 @@ pub type Parser<Token, Terminal: Key + Copy + Owned> {
   // The grammar's tables, with nothing off. The chart has the dialect's.
   whole: Frozen<Tables>,
   chart: Chart,
+
+  // The numbers of the terminals that are off. Only claims read it, but as a ProofOnly it would
+  // stop parsers from being compared.
+  off: Frozen<Set<u32>>,
 }
-  claim has_no_repeats(@terminals)
+  claim has_no_repeats(@terminals), is_dialect(@whole.rules, @off, @chart.tables.rules)
 
 // A token may match several terminals, and the parser then follows all of them. The terminals in
 // `off` are switched off for this parse, so only sentences and derivations without them count.
@@ -65,13 +71,23 @@ pub fn Parser.new(
   off: [Terminal] = [],
 ) -> Parser<Token, Terminal> {
   claim result.token_count() == 0, result.input().size == 0
-  claim identical(result.terminals, language.terminals)
+  claim identical(result.terminals, language.terminals), identical(result.whole, language.tables)
   claim if off.is_empty() { result.rules() == language.tables.rules }
+  claim every number: u32 {
+    result.off.has(number)
+      == (language.terminals.get(number) is some(terminal) and off.has(terminal))
+  }
 
   numbers = language.numbers_of(off)
   whole = language.tables
   dialect = if numbers.is_empty() { whole } else { Frozen.of(whole.without(numbers)) }
-  Parser { terminals: language.terminals, matches, whole, chart: Chart.new(dialect) }
+  Parser {
+    terminals: language.terminals,
+    matches,
+    whole,
+    chart: Chart.new(dialect),
+    off: Frozen.of(numbers),
+  }
 }
 
 // Returns the number of tokens that have been accepted.
@@ -86,13 +102,30 @@ pub fn Parser.expected(self) -> List<Terminal> {
       == begins_sentence(@rules(), @input() + [[number]])
   }
 
+  // In the whole grammar's terms, that's a sentence which uses nothing that's off.
+  claim every number: u32 {
+    (@terminals.get(number) is some(terminal) and result.has(terminal))
+      == begins_sentence_without(@whole.rules, @off, @input() + [[number]])
+  } by {
+    dialect_is_exact(@whole.rules, @off, @rules(), @input() + [[number]])
+  }
+
+  // A terminal that's off is never offered.
+  claim every number in @off {
+    if @terminals.get(number) is some(terminal) { not result.has(terminal) }
+  } by {
+    off_never_comes_next(@whole.rules, @off, @input(), number)
+  }
+
   @chart.expected().map(number => @terminals[number])
 }
 
 // Says whether the tokens so far are a whole sentence. More may still be able to follow.
 pub fn Parser.is_complete(self) -> Bool {
   claim result == is_sentence(@rules(), @input())
+  claim result == is_sentence_without(@whole.rules, @off, @input())
 
+  proof dialect_is_exact(@whole.rules, @off, @rules(), @input())
   @chart.is_complete()
 }
 
@@ -114,6 +147,7 @@ pub fn Parser.feed(edit self, token: Token) fails Refused {
   }
 
   claim @rules() == (old self).rules(), identical(@terminals, old @terminals)
+  claim identical(@whole, old @whole), identical(@off, old @off)
   claim if fails { identical(self, old self) }
   claim if succeeds { @token_count() == (old self).token_count() + 1 }
 
@@ -138,10 +172,19 @@ pub fn Parser.forest(self) -> Forest? {
     }
   }
 
+  // Those are the whole grammar's derivations that use nothing that's off.
+  claim if result is some(found) {
+    identical(found.tables, @whole) and every derivation: Derivation {
+      found.has(derivation)
+        == (derivation.parses(@whole.rules, @input()) and derivation.avoids(@whole.rules, @off))
+    }
+  }
+
+  proof dialect_is_exact(@whole.rules, @off, @rules(), @input())
   if @is_complete() { derivations.forest_of(@chart, @whole) } else { none }
 }
 
-// The claims are about rules and terminals as Grammar.new numbers them.
+// The claims are about rules and terminals as Grammar.new numbers them. These are the dialect's.
 spec fn Parser.rules(self) -> [tables.Rule] { @chart.tables.rules }
 
 // For each token that has been accepted, the expected terminals that it matched. items.stet shows

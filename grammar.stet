@@ -1,7 +1,7 @@
 // A context-free grammar, as its user writes it.
 
 import ./numbering { has_no_repeats, number_of }
-import ./tables { Tables, start_symbol }
+import ./tables { Tables, has_nothing_off, start_symbol }
 
 // A terminal is a value of your own type, and a nonterminal is known by its name.
 pub type Symbol<Terminal: Owned> = terminal(Terminal) | nonterminal(Text)
@@ -15,7 +15,7 @@ pub type Grammar<Terminal: Key + Copy + Owned> {
   internal readonly terminals: Frozen<List<Terminal>>,
   internal readonly tables: Frozen<Tables>,
 }
-  claim has_no_repeats(@terminals)
+  claim has_no_repeats(@terminals), has_nothing_off(@tables.rules)
 
 // Accepts any rules at all. A rule that's the same as an earlier one, label and all, adds nothing.
 pub fn Grammar.new(start: Str, rules: [Rule<Terminal>]) -> Grammar<Terminal> {
@@ -82,6 +82,10 @@ pub fn Grammar.unproductive_names(self) -> List<Text> {
 
 // Returns the numbers of those of these terminals that some rule mentions.
 internal fn Grammar.numbers_of(self, terminals: [Terminal]) -> Set<u32> {
+  claim every number: u32 {
+    result.has(number) == (@terminals.get(number) is some(terminal) and terminals.has(terminal))
+  }
+
   var numbers = Set<u32>()
   if terminals.is_empty() { return numbers }
 
@@ -103,6 +107,7 @@ spec fn is_rule_for<Terminal: Key + Copy + Owned>(
 ) -> Bool {
   names.get(numbered.head) == given.head
     and numbered.label == given.label
+    and not numbered.is_off
     and numbered.body.size == given.body.size
     and every at, symbol in given.body {
       is_symbol_for(names, terminals, numbered.body[at], symbol)

@@ -42,9 +42,11 @@ internal spec fn Derivation.next(self, rules: [Rule]) -> Symbol? {
 
 internal spec fn Derivation.head(self, rules: [Rule]) -> u32 { rules.get(@rule())?.head else 0 }
 
-// A rule that's given twice is known by its first position.
+// A rule that's given twice is known by its first position. One that's off doesn't count.
 internal spec fn is_rule(rules: [Rule], number: Int) -> Bool {
-  0 <= number < rules.size and every earlier in 0..number { rules[earlier] != rules[number] }
+  0 <= number < rules.size
+    and not rules[number].is_off
+    and every earlier in 0..number { rules[earlier] != rules[number] }
 }
 
 internal spec fn Derivation.is_valid(self, rules: [Rule]) -> Bool {
@@ -110,6 +112,27 @@ internal spec fn begins_sentence(rules: [Rule], input: [[u32]]) -> Bool {
 
 internal spec fn is_sentence(rules: [Rule], input: [[u32]]) -> Bool {
   any whole: Derivation { whole.parses(rules, input) }
+}
+
+// Whether it reads no token as one of these terminals.
+internal spec fn Derivation.avoids(self, rules: [Rule], off: Set<u32>) -> Bool {
+  match self {
+    :begin(_) => true
+    :token(before) => {
+      before.avoids(rules, off)
+        and not (before.next(rules) is some(:terminal(terminal)) and off.has(terminal))
+    }
+    :phrase(before, inner) => before.avoids(rules, off) and inner.avoids(rules, off)
+  }
+}
+
+// Whether the input begins a sentence that can be derived without these terminals.
+internal spec fn begins_sentence_without(rules: [Rule], off: Set<u32>, input: [[u32]]) -> Bool {
+  any whole: Derivation { whole.continues(rules, input) and whole.avoids(rules, off) }
+}
+
+internal spec fn is_sentence_without(rules: [Rule], off: Set<u32>, input: [[u32]]) -> Bool {
+  any whole: Derivation { whole.parses(rules, input) and whole.avoids(rules, off) }
 }
 
 // The number of its steps, with two for each that takes in a phrase.

@@ -1,9 +1,13 @@
 // A grammar with its symbols numbered, and all that can be worked out before there's any input.
 
+part proofs/dialects
 part proofs/tables
 
 import ./horn { Clause, Reason }
-import ./language { Derivation, can_derive, is_rule }
+import ./language {
+  Derivation, begins_sentence, begins_sentence_without, can_derive, is_rule, is_sentence,
+  is_sentence_without,
+}
 
 // Nonterminals are numbered in the order that they're first mentioned, beginning with this one.
 internal const start_symbol: u32 = 0
@@ -68,7 +72,10 @@ internal fn Tables.new(names: [Text], take rules: List<Rule>) -> Tables {
 
     invariant every rule: Rule {
       seen.has(rule) == any at in 0..rules.size {
-        rules[at] == rule and first_slot(rules, at) < number and rest_derives(rules, at, 0, true)
+        rules[at] == rule
+          and not rule.is_off
+          and first_slot(rules, at) < number
+          and rest_derives(rules, at, 0, true)
       }
     }
 
@@ -85,6 +92,9 @@ internal fn Tables.new(names: [Text], take rules: List<Rule>) -> Tables {
 // Returns the tables for a dialect that lacks these terminals. They're worked out afresh, since a
 // rule that has none of them may still need one in order to finish.
 internal fn Tables.without(self, off: Set<u32>) -> Tables {
+  proved require has_nothing_off(@rules)
+  claim is_dialect(@rules, off, result.rules)
+
   rules = @rules.map(rule => {
     Rule {
       ..rule,
@@ -164,6 +174,24 @@ internal spec fn are_numbered(rules: [Rule], count: Int) -> Bool {
     rule.head < count and every symbol in rule.body {
       if symbol is :nonterminal(number) { number < count }
     }
+  }
+}
+
+internal spec fn has_nothing_off(rules: [Rule]) -> Bool {
+  every rule in rules { not rule.is_off }
+}
+
+// Whether these are the whole grammar's rules, and just those with a terminal in `off` are off.
+internal spec fn is_dialect(whole: [Rule], off: Set<u32>, rules: [Rule]) -> Bool {
+  has_nothing_off(whole) and rules.size == whole.size and every at, rule in whole {
+    rules[at] == Rule { ..rule, is_off: not rest_avoids(rule, 0, off) }
+  }
+}
+
+// Whether none of a rule's symbols from `dot` on is one of these terminals.
+spec fn rest_avoids(rule: Rule, dot: Int, off: Set<u32>) -> Bool {
+  every at in max(dot, 0)..rule.body.size {
+    if rule.body[at] is :terminal(number) { not off.has(number) }
   }
 }
 

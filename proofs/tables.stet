@@ -116,6 +116,7 @@ spec fn is_clause_for(
   rest = count + number
   if clause.conclusion != rest {
     return slot.dot == 0
+      and rules.get(slot.rule)?.is_off == false
       and rules.get(slot.rule)?.head == clause.conclusion
       and clause.first is some(first)
       and first == rest
@@ -163,7 +164,7 @@ proof fn clause_is_true(
 }
 
 proof fn rule_derives(rules: [Rule], rule: u32, with_terminals: Bool) {
-  require rule < rules.size, rest_derives(rules, rule, 0, with_terminals)
+  require rule < rules.size, not rules[rule].is_off, rest_derives(rules, rule, 0, with_terminals)
   decreases rule
   claim can_derive(rules, rules[rule].head, with_terminals)
 
