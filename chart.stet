@@ -80,6 +80,8 @@ internal fn Chart.advance(edit self, terminals: [u32]) {
 
   found = scan(@scanning, terminals)
   input: ProofOnly<List<List<u32>>> = proof_only(@input + [terminals])
+
+  // The earlier columns don't depend on the new token.
   proof columns_stay(@tables, @input, terminals, @columns)
   proof next_seeds(@tables, @input, terminals, @scanning, found)
   (column, scanning) = close_column(@tables, input, @columns, found)

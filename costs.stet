@@ -188,8 +188,10 @@ fn Layout.priced_clauses(self, prices: Prices) -> List<knuth.Clause> {
   var clauses = List<knuth.Clause>()
   for id: NodeId, _ in @nodes {
     for done, alternative in @alternatives(id) {
+      // Each clause so far stands for an alternative, at its price.
       invariant every clause in clauses { is_priced_clause(self, prices, clause) }
 
+      // Each of this node's alternatives so far has a clause.
       invariant every at in 0..done {
         has_clause_for(self, prices, clauses, Int(id), @row(Int(id))[at])
       }

@@ -80,6 +80,7 @@ internal proof fn top_is_item(tables: Tables, input: [[u32]], below: Stack, top:
   claim 0 <= slot < tables.slots.size, tables.slots[slot].next == top.next(tables.rules)
   claim tables.slots[slot].rule == top.rule(), tables.slots[slot].dot == top.dot()
 
+  // The stack itself shows the item, so only the facts about its slot are left.
   slot_describes(tables.rules, tables.slots, top)
 }
 

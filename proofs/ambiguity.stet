@@ -29,6 +29,8 @@ proof fn tree_extends_to_the_root(layout: Layout, id: Int, derivation: Derivatio
     if setting.is_around(layout, id) { layout.is_in_a_tree(target) }
   } by {
     fills_its_setting(layout, setting, id, derivation)
+
+    // The parent's tree holds this one, so it has the target too.
     prove layout.goes_through(setting.parent, setting.with_child(layout, id, derivation), target)
     tree_extends_to_the_root(
       layout,

@@ -335,6 +335,8 @@ proof fn just_the_cheapest_are_kept(costs: Costs, rows: [Row<NodeId>], kept: Lay
   // There are no dead ends, since every node has a tree at its least cost.
   prove every id in 0..origins.size { kept.is_token(id) or kept.is_alive(id) } by {
     origin = Int(origins[id])
+
+    // The node that it's a copy of has such a tree.
     prove costs.layout.is_token(origin)
       or has_tree_at(costs.layout, costs.prices, origin, least_at(costs.least, origin))
   }

@@ -11,6 +11,7 @@ internal proof fn slot_describes(rules: [Rule], slots: [Slot], derivation: Deriv
   claim slots[number].rule == derivation.rule(), slots[number].dot == derivation.dot()
   claim slots[number].next == derivation.next(rules)
 
+  // A valid derivation's dot is inside its rule, and each such place has a slot.
   slot_at(rules, slots, derivation.rule(), derivation.dot())
 }
 
