@@ -53,7 +53,7 @@ demo/main.stet is a longer example, which completes and reads queries:
 |-|-|
 | `Grammar.new(start, rules)` | Prepares any list of rules. Terminals are values of your own type, and nonterminals are names. |
 | `grammar.unproductive_names()` | Lists the nonterminals that derive nothing, such as misspelled ones. |
-| `Parser.new(grammar, matches)` | Starts a parse. To try a token and go back, feed a copy. |
+| `Parser.new(grammar, matches, off: [])` | Starts a parse, without any terminals that are listed in `off`. See [Dialects](#dialects). To try a token and go back, feed a copy. |
 | `parser.feed(token)`, `feed_all(tokens)` | Accepts a token, or fails with `Refused` and changes nothing. `feed_all` stops there. |
 | `parser.expected()` | Lists the terminals that some sentence continues with, before any filtering. |
 | `parser.is_complete()` | Says whether the tokens so far are a sentence. |
@@ -67,6 +67,19 @@ demo/main.stet is a longer example, which completes and reads queries:
 | `tree.phrases()`, `bracketed(word)` | List a tree's phrases, or write it out. |
 
 A *phrase* is one use of a rule. It has the rule's position, head and label, and the span of tokens that it covers.
+
+## Dialects
+To use one grammar for a dialect that lacks some of its terminals, switch them off as you start the parse. With the grammar above:
+
+```stet
+var plain = Parser.new(grammar, matches, off: [:times])
+plain.feed("9")
+Console.print("{plain.expected()}")  // [minus]
+```
+
+A terminal that's off is never offered, and nor is one that can't lead to a sentence without it. A token is only read as the terminals that it matches and that are on. The list is fixed for that parser and its copies, and its order, repeats and terminals that no rule mentions make no difference. Rules keep their positions and labels, so the same levels, filters and costs work for every dialect, and judge each tree as they do with nothing off.
+
+Starting with something off takes about as long as `Grammar.new`. To do that just once, keep a parser that hasn't been fed, and feed copies of it.
 
 ## Filters
 A filter returns a new forest, or none if no tree is left, and you can filter that one again. Its nodes have new ids, so don't carry a NodeId over.
@@ -167,6 +180,7 @@ These are proved for every grammar and input, for calls that return. language.st
 - **Prediction.** `expected()` lists a terminal exactly when some sentence continues with it, and `is_complete()` is true exactly when the tokens are a sentence.
 - **Refusal.** A token is accepted exactly when it matches an expected terminal, and a refused one leaves the parser exactly as it was.
 - **The forest** has every derivation of the tokens exactly once, and nothing else, and its root spans all the tokens, filtered or not.
+- **Dialects.** A terminal that's off is never offered, and no tree uses it. The three points above then hold of just those derivations of the whole grammar that use nothing that's off, and of their sentences. Feeding never changes what's off. That precedence judges a tree as it does with nothing off, and that starting always succeeds, are only tested.
 - **Every node** of a forest, filtered or not, is part of some whole tree, and `is_ambiguous()` is true exactly when there's a second tree. That `count()` is right is only tested.
 - **A filter** never adds a derivation or repeats one. That it removes just those that fail your test is only tested.
 - **Keeping the cheapest.** Given the phrases' costs, no tree costs less than the cost that's returned, and the new forest has each tree of that cost exactly once, at least one of them, and nothing else. Collecting those costs from your function and refusing a negative one are only tested, as are `trees_by_cost` and `phrases_by_cost`.
@@ -179,7 +193,8 @@ The tests compare the package with slow models that share no code with it:
 - **Large cases,** of up to 30 tokens, on the awkward grammars and on random ones with up to 16 rules, six nonterminals, four terminals and bodies of six symbols. They check the prediction at each token, and every node of the forest and its count, before and after a filter.
 - **Precedence** leaves the tree that a shunting-yard parser builds, on random expressions and levels, in a grammar of one nonterminal and in random layered ones. In random grammars of three nonterminals, with no empty rules or rules of one symbol, it keeps the trees that a model does, which judges one at a time.
 - **Costs,** chosen at random with many ties and zeros. On the small cases, before and after a filter, the ranking and the cheapest trees are compared with the trees that were written out. On those and on large cases, a model that walks the forest checks the costs and sizes of the first twelve trees, the whole list of phrases, which phrases are asked about and which negative one is named.
+- **Dialects.** With terminals off, the small cases check the predictions, the forest, its count and its iterator, and the large random ones check the predictions.
 
-Other tests compare precedence with itself on random grammars. Naming operands changes no grouping, nor does writing a rule with and without its optional symbols, and a tree is kept from a whole forest just when it's kept alone.
+Other tests compare precedence with itself on random grammars. Naming operands changes no grouping, nor does writing a rule with and without its optional symbols or switching off terminals that the sentence lacks, and a tree is kept from a whole forest just when it's kept alone.
 
 The bounds on time and memory aren't proved, and nor is it proved that every call returns. test/growth.py counts the work of feeding, building the forest, each filter, finding the first tree and each call on costs, on ten grammars. It fails if doubling the input shows one of them growing faster than cubic, or faster than linear or quadratic where that's expected. It holds their memory and `count()`'s to the forest's bound, and feeding's to quadratic. It allows 0.25 in the exponent. `count()`'s work isn't bounded there, since its numbers grow with the input too: 200,000 words of two senses each take about a second, and five times as many take 25 times as long. Indexes and conversions that aren't proved safe are checked at run time.
