@@ -179,12 +179,12 @@ The first ranked tree, keeping the cheapest and the list of phrases each take ti
 These are proved for every grammar and input, for calls that return. language.stet says what a derivation and a sentence are, and meaning.stet says which derivations a forest has and what they cost.
 - **Prediction.** `expected()` lists a terminal exactly when some sentence continues with it, and `is_complete()` is true exactly when the tokens are a sentence.
 - **Refusal.** A token is accepted exactly when it matches an expected terminal, and a refused one leaves the parser exactly as it was.
-- **The forest** has every derivation of the tokens exactly once, and nothing else, and its root spans all the tokens, filtered or not.
-- **Dialects.** A terminal that's off is never offered, and no tree uses it. The three points above then hold of just those derivations of the whole grammar that use nothing that's off, and of their sentences. Feeding never changes what's off. That precedence judges a tree as it does with nothing off, and that starting always succeeds, are only tested.
-- **Every node** of a forest, filtered or not, is part of some whole tree, and `is_ambiguous()` is true exactly when there's a second tree. That `count()` is right is only tested.
-- **A filter** never adds a derivation or repeats one. That it removes just those that fail your test is only tested.
+- **The forest** from `parser.forest()` has every derivation of the tokens exactly once, and nothing else. A rule that's given twice with the same label counts as one.
+- **Dialects.** A terminal that's off is never offered, no tree uses it, and feeding never changes what's off. The three points above still hold, counting only the derivations that use nothing that's off. That precedence judges a tree as it does with nothing off, and that starting always succeeds, are only tested.
+- **In any forest,** filtered or not, the root spans all the tokens, every node is part of some whole tree, and `is_ambiguous()` is true exactly when there's a second tree. That `count()` is right, finite or infinite, is only tested.
+- **A filter** never adds a derivation or repeats one. Which trees `filter`, `filter_in_context` and `filter_by_precedence` keep is only tested.
 - **Keeping the cheapest.** Given the phrases' costs, no tree costs less than the cost that's returned, and the new forest has each tree of that cost exactly once, at least one of them, and nothing else. Collecting those costs from your function and refusing a negative one are only tested, as are `trees_by_cost` and `phrases_by_cost`.
-- **Precedence.** In an expression of any length whose operators are all ranked and of the form `E -> E op E`, the rule keeps a grouping exactly when each operand holds only tighter operators, or equal ones that associate to its side. It never keeps two groupings, and it keeps one unless a level is `:neither`. An operator with no rank is never rejected. Prefix and postfix operators, layered grammars, named operands, optional symbols, refusing bad levels, working out each rule's rank and operands, and applying the rule to a forest are only tested.
+- **The rule behind precedence,** which compares an operator with its neighbors, never rejects one that has no rank. In an expression whose operators are all ranked and of the form `E -> E op E`, it allows a grouping exactly when each operand holds only tighter operators, or equal ones that associate to its side. That leaves exactly one grouping, or at most one if a level is `:neither`. Applying the rule to your grammar, levels and forest is only tested, as are prefix and postfix operators, layers, named operands, optional symbols and refusing bad levels.
 
 The proofs about a forest stop at its nodes and their alternatives. `trees()`, `only_tree()`, `phrase()` and a tree's own calls are only tested, as are `feed_all`, `unproductive_names()` and the order of `expected()`. Generic code is proved for Int, and for the types and closures in demo/, bench/ and tests/instances.stet. If your program has claims of its own, its first `stet prove` may repeat some of these proofs, which takes about half a minute.
 
@@ -195,6 +195,6 @@ The tests compare the package with slow models that share no code with it:
 - **Costs,** chosen at random with many ties and zeros. On the small cases, before and after a filter, the ranking and the cheapest trees are compared with the trees that were written out. On those and on large cases, a model that walks the forest checks the costs and sizes of the first twelve trees, the whole list of phrases, which phrases are asked about and which negative one is named.
 - **Dialects.** With terminals off, the small cases check the predictions, the forest, its count and its iterator, and the large random ones check the predictions.
 
-Other tests compare precedence with itself on random grammars. Naming operands changes no grouping, nor does writing a rule with and without its optional symbols or switching off terminals that the sentence lacks, and a tree is kept from a whole forest just when it's kept alone.
+Other tests compare precedence with itself on random grammars. They check that a tree is kept from a whole forest just when it's kept alone. They also check that no grouping changes when you name an operand, switch off terminals that the sentence lacks, or write a rule with and without its optional symbols. That last doesn't hold of every grammar: REVIEWS.md has an optional, left-recursive list of clauses that changes what's kept.
 
 The bounds on time and memory aren't proved, and nor is it proved that every call returns. test/growth.py counts the work of feeding, building the forest, each filter, finding the first tree and each call on costs, on ten grammars. It fails if doubling the input shows one of them growing faster than cubic, or faster than linear or quadratic where that's expected. It holds their memory and `count()`'s to the forest's bound, and feeding's to quadratic. It allows 0.25 in the exponent. `count()`'s work isn't bounded there, since its numbers grow with the input too: 200,000 words of two senses each take about a second, and five times as many take 25 times as long. Indexes and conversions that aren't proved safe are checked at run time.
