@@ -116,6 +116,18 @@ test "a rule that can never be used doesn't make an operand of a symbol" {
   expect groupings(grammar, "n+n=n", [level(:right, "="), level(:left, "+")]) == ["[n+[n=n]]"]
 }
 
+// A call's C is an identifier or a field, and isn't an E.
+const calls = "+: E -> E+E; c: E -> C(); .: C -> E.n; "
+
+fn call_groupings(rules: Str) -> List<Text> {
+  groupings(calls + rules, "n+n.n()", [level(:left, "+"), level(:left, ".c")])
+}
+
+test "rules that are never reached don't link a call's head with E" {
+  unreached = each("", "; U -> E; U -> C")
+  expect call_groupings("E -> n; C -> n" + unreached) == ["[n+[[n.n]()]]"]
+}
+
 test "a rule of one symbol takes no rank from a label that it shares" {
   grammar = "+: E -> E+E; r: E -> R; *: R -> E*E; r: E -> E^E; E -> n"
   for levels in [[level(:left, "r"), level(:left, "+")], [level(:left, "+"), level(:left, "r")]] {
