@@ -168,6 +168,29 @@ test "naming operands never changes the groupings that are kept" (seed: u32) {
   }
 }
 
+// Adds a few rules of any shape for U and V, which the other rules never lead to.
+fn Sample.with_unreached_rules(self, edit rng: random.Rng) -> Sample {
+  var grammar = copy @grammar
+  for _ in 0..6 {
+    size = [0, 1, 1, 1, 1, 2, 3][rng.below(7)]
+    body = List.filled_by(size, _ => ["E", "E", "T", "T", "F", "U", "V", "+"][rng.below(8)])
+    grammar.add("; {["", "+: "][rng.below(2)]}{["U", "U", "V"][rng.below(3)]} -> {body.join("")}")
+  }
+
+  Sample { ..self, grammar }
+}
+
+test "rules that the start symbol never reaches never change the groupings" (seed: u32) {
+  var rng = random.new(seed)
+  for _ in 0..3 {
+    sample = mixed_sample(edit rng)
+    padded = sample.with_unreached_rules(edit rng)
+    for input in sample.sentences(edit rng) {
+      expect padded.groupings_of(input) == sample.groupings_of(input)
+    }
+  }
+}
+
 // A, B, C and D can be empty, and are otherwise the same as W, X, Y and Z. B is a list, and C and D
 // are clauses with an operand of their own, which share an operator's rank.
 const optional_rules = "; A ->; A -> a; W -> a; B ->; B -> Bb; X -> b; X -> Xb"
