@@ -19,6 +19,7 @@ None.
 13. A terminal that's off is never offered, and no tree uses it.
 14. With terminals off, rules 1 to 4 are about the derivations that use none of them, and their sentences. So the forest has each such derivation of the tokens exactly once, and a terminal that only leads to ones that are off isn't offered either.
 15. Switching terminals off never changes a rule's position or label, which levels are accepted, or how levels, filters and costs judge a tree.
+16. Rules that the start symbol never reaches never change which groupings precedence keeps.
 
 ## Other rules that a user would notice
 - A rule that's given twice, with the same label, is one rule. With different labels they're two, as two senses of a word would be.
@@ -30,7 +31,7 @@ None.
 - If `feed_all` meets a token that's refused, the tokens before it stay accepted.
 - Trees come in the same order on every run, but that order isn't by size or by rule.
 - A tree names a repeated rule by its first position.
-- An end of a rule is an operand only if it leads back to the rule's head: directly, or through other rules' symbols at that same end, past any that are optional. Precedence only applies to operands. Rules that can never be finished don't count, but one that only needs a terminal that's off does.
+- An end of a rule is an operand only if it leads back to the rule's head: directly, or through other rules' symbols at that same end, past any that are optional. Precedence only applies to operands. Rules that can never be finished or are never reached don't count, but one that only needs a terminal that's off does.
 - In each tree, precedence looks past the optional symbols at either end of a rule that cover no tokens there, ranked rule or not. One that's present hides what's behind it. Where just one symbol is left, the phrase only renames it, and has no rank.
 - A symbol that can be empty is optional, unless it's an operand. It's one if it can be a phrase of its rule's head and nothing more. It's also one if it leads back, it can have an operator at its other end to compete for it, and it's the innermost symbol at its end that leads back, or rules of one symbol link it with that. So in `if E then E Else`, Else is optional and E isn't.
 - A rule of one symbol that leads back at either end names an operand, and precedence sees through it on both sides, even if its head has other rules. But a head is a layer if one of its rules has the head, or a name for it, at one end, and at the other a symbol that rules of one symbol link with it. Precedence only sees through a layer's rule of one symbol at an end where that leads back.
@@ -38,7 +39,7 @@ None.
 - With `Value -> E | ε`, Value in `E -> return Value` is an operand. So a loose `return` rejects `(return) + n`, which writing the rule twice would keep.
 - Precedence only rejects a phrase for a neighboring operator that could be its operand instead. One can't if a left operand can't end with its head, or a right operand can't begin with it. Nor can it if rules of one symbol link its head with the operand but don't lead from the operand to the head, as `Sum -> Term` doesn't lead from Term to Sum.
 - Precedence may reject a sentence's only reading, since it judges each tree by itself. With layers for sums and products, `Factor -> ~ Sum`, `Sum -> Sum !` and a `~` looser than `*`, it rejects `~n!*n`, which can only be `(~(n!))*n`.
-- A listed label fails with `BadLevels` if no rule has it, if none of its rules has two or more symbols with a nonterminal first or last, or if it's listed twice. That depends on the grammar and the levels alone. Of several bad labels the first that's listed is reported, and one that's listed twice counts from its first listing.
+- A listed label fails with `BadLevels` if no rule has it, if none of its rules has two or more symbols with a nonterminal first or last, or if it's listed twice. That depends on the grammar and the levels alone, and every rule counts, even one that's never reached. Of several bad labels the first that's listed is reported, and one that's listed twice counts from its first listing.
 - A phrase's cost is an Int, and a total can be of any size. A tree pays for each use of a phrase, empty or not, and nothing for its tokens.
 - Phrases are the same if their rule and span are. Each call on costs asks the user's function once about each phrase that's in some tree of the forest, and about no other.
 - If any of those costs is negative, the call fails before giving anything. It names the first such phrase by start, then end, then the rule's position.

@@ -195,6 +195,6 @@ The tests compare the package with slow models that share no code with it:
 - **Costs,** chosen at random with many ties and zeros. On the small cases, before and after a filter, the ranking and the cheapest trees are compared with the trees that were written out. On those and on large cases, a model that walks the forest checks the costs and sizes of the first twelve trees, the whole list of phrases, which phrases are asked about and which negative one is named.
 - **Dialects.** With terminals off, the small cases check the predictions, the forest, its count and its iterator, and the large random ones check the predictions.
 
-Other tests compare precedence with itself on random grammars. They check that a tree is kept from a whole forest just when it's kept alone. They also check that no grouping changes when you name an operand, switch off terminals that the sentence lacks, or write a rule with and without its optional symbols. That last doesn't hold of every grammar: REVIEWS.md has an optional, left-recursive list of clauses that changes what's kept.
+Other tests compare precedence with itself on random grammars. They check that a tree is kept from a whole forest just when it's kept alone. They also check that no grouping changes when you name an operand, add rules that the start symbol never reaches, switch off terminals that the sentence lacks, or write a rule with and without its optional symbols. That last doesn't hold of every grammar: REVIEWS.md has an optional, left-recursive list of clauses that changes what's kept.
 
 The bounds on time and memory aren't proved, and nor is it proved that every call returns. test/growth.py counts the work of feeding, building the forest, each filter, finding the first tree and each call on costs, on ten grammars. It fails if doubling the input shows one of them growing faster than cubic, or faster than linear or quadratic where that's expected. It holds their memory and `count()`'s to the forest's bound, and feeding's to quadratic. It allows 0.25 in the exponent. `count()`'s work isn't bounded there, since its numbers grow with the input too: 200,000 words of two senses each take about a second, and five times as many take 25 times as long. Indexes and conversions that aren't proved safe are checked at run time.

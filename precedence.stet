@@ -10,7 +10,7 @@
 part proofs/precedence
 
 import graph { Components, Graph }
-import ./tables { Rule, Symbol, Tables }
+import ./tables { Rule, Symbol, Tables, start_symbol }
 
 // With `neither`, two operators of the level can't be chained, as in `a < b < c`.
 pub type Associativity = left | right | neither
@@ -61,13 +61,9 @@ data Role { left: Operand?, right: Operand? }
 // Returns the forms of each of the grammar's rules. Later levels bind more tightly.
 internal fn forms_of(grammar: Tables, levels: [Level]) -> List<Forms> fails BadLevels {
   ranks = ranks_of(grammar, levels)
-  Outline { cores, first, last, layers } = Outline.without_optional_symbols(grammar)
-  is_layer = grammar.nonterminals.map(head => {
-    head.first_slots.any(slot => {
-      rule = grammar.slots[slot].rule
-      layers.makes_a_layer(grammar.rules[rule], cores[rule])
-    })
-  })
+  used = Used.new(grammar)
+  Outline { cores, first, last, layers } = Outline.without_optional_symbols(grammar, used)
+  is_layer = used.has_rule((number, rule) => layers.makes_a_layer(rule, cores[number]))
 
   List.filled_by(grammar.rules.size, number => {
     (rule, core) = (grammar.rules[number], cores[number])
@@ -133,24 +129,58 @@ fn Core.can_be_at(self, side: Side, at: Int) -> Bool {
   if side == :first { at <= @first } else { at >= @last }
 }
 
+// `by_head` has the numbers of each nonterminal's rules, apart from those that no sentence can use,
+// because they can never be finished or the start symbol never reaches them.
+type Used { rules: [Rule], by_head: List<List<u32>> }
+
+fn Used.new(grammar: Tables) -> Used {
+  by_head = grammar.nonterminals.map(head => head.first_slots.map(slot => grammar.slots[slot].rule))
+  var used = Used { rules: grammar.rules, by_head }
+
+  // allow(slow-guard): the list that's checked has one item
+  is_reached = used.graph((_, _) => true).reached([start_symbol])
+  for head, edit numbers in used.by_head {
+    if not is_reached[head] { numbers.clear() }
+  }
+
+  used
+}
+
+// Has an edge from each rule's head to the nonterminals that are picked, by their rule's number and
+// their position in it.
+fn Used.graph(self, pick: fn(u32, Int) -> Bool) -> Graph {
+  Graph.of(@by_head, (edit edges, numbers) => {
+    for number in numbers {
+      for at, symbol in @rules[number].body {
+        if pick(number, at) and symbol is :nonterminal(target) { edges.add(target) }
+      }
+    }
+  })
+}
+
+// Says of each nonterminal whether one of its rules passes the test, which gets its number too.
+fn Used.has_rule(self, passes: fn(u32, Rule) -> Bool) -> List<Bool> {
+  @by_head.map(numbers => numbers.any(number => passes(number, @rules[number])))
+}
+
 // What leads to what in a grammar, given a core for each of its rules.
 type Outline { cores: List<Core>, first: End, last: End, layers: Layers }
 
-fn Outline.new(grammar: Tables, take cores: List<Core>) -> Outline {
+fn Outline.new(used: Used, take cores: List<Core>) -> Outline {
   Outline {
-    first: End.new(grammar, cores, :first),
-    last: End.new(grammar, cores, :last),
-    layers: Layers.new(grammar, cores),
+    first: End.new(used, cores, :first),
+    last: End.new(used, cores, :last),
+    layers: Layers.new(used, cores),
     cores,
   }
 }
 
 // A symbol that can be empty is optional unless it's an operand, but an operand may only lead back
 // past optional symbols. So the operands are found by first looking past all that can be empty.
-fn Outline.without_optional_symbols(grammar: Tables) -> Outline {
+fn Outline.without_optional_symbols(grammar: Tables, used: Used) -> Outline {
   smallest =
     grammar.rules.map(rule => Core.new(rule, (_, at) => is_nullable(grammar, rule.body[at])))
-  rough = Outline.new(grammar, smallest)
+  rough = Outline.new(used, smallest)
   cores = List.filled_by(grammar.rules.size, number => {
     rule = grammar.rules[number]
     Core.new(rule, (side, at) => {
@@ -158,7 +188,7 @@ fn Outline.without_optional_symbols(grammar: Tables) -> Outline {
     })
   })
 
-  if cores == smallest { rough } else { Outline.new(grammar, cores) }
+  if cores == smallest { rough } else { Outline.new(used, cores) }
 }
 
 fn is_nullable(grammar: Tables, symbol: Symbol) -> Bool {
@@ -180,24 +210,11 @@ fn Outline.is_operand(self, rule: Rule, core: Core, side: Side, at: Size) -> Boo
     and @layers.family[symbol] == @layers.family[inner]
 }
 
-// Has an edge from each rule's head to the nonterminals at the positions that are picked. Like the
-// parser, it leaves out the rules that can never be finished.
-fn graph_of(grammar: Tables, cores: [Core], pick: fn(Core, Int) -> Bool) -> Graph {
-  Graph.of(grammar.nonterminals, (edit edges, head) => {
-    for slot in head.first_slots {
-      rule = grammar.slots[slot].rule
-      for at, symbol in grammar.rules[rule].body {
-        if pick(cores[rule], at) and symbol is :nonterminal(target) { edges.add(target) }
-      }
-    }
-  })
-}
-
 // Says which nonterminals each one can have at one of its ends.
 type End { side: Side, steps: Graph, components: Components }
 
-fn End.new(grammar: Tables, cores: [Core], side: Side) -> End {
-  steps = graph_of(grammar, cores, (core, at) => core.can_be_at(side, at))
+fn End.new(used: Used, cores: [Core], side: Side) -> End {
+  steps = used.graph((number, at) => cores[number].can_be_at(side, at))
   End { side, components: steps.strongly_connected_components(), steps }
 }
 
@@ -225,8 +242,8 @@ fn End.has_operator(self, nonterminal: u32) -> Bool {
 // `Sum -> Term`, a Term can stand for a Sum, but not the other way round.
 type Layers { renames: Graph, family: List<u32> }
 
-fn Layers.new(grammar: Tables, cores: [Core]) -> Layers {
-  renames = graph_of(grammar, cores, (core, at) => core.last <= at <= core.first)
+fn Layers.new(used: Used, cores: [Core]) -> Layers {
+  renames = used.graph((number, at) => cores[number].last <= at <= cores[number].first)
   Layers { family: renames.connected_components().labels, renames }
 }
 
