@@ -128,6 +128,21 @@ test "rules that are never reached don't link a call's head with E" {
   expect call_groupings("E -> n; C -> n" + unreached) == ["[n+[[n.n]()]]"]
 }
 
+test "nor does a name for identifiers that they share" {
+  more = each("", "; N -> <E>", "; N -> N/n")
+  expect call_groupings("E -> N; C -> N; N -> n" + more) == ["[n+[[n.n]()]]"]
+}
+
+test "a name for identifiers doesn't make a layer of a rule that ends with it" {
+  grammar = "E -> E.N; E -> N; E -> P; N -> n; ~: P -> ~E; *: P -> P*n"
+  expect groupings(grammar, "~~n*n", [level(:left, "*"), level(:right, "~")]) == ["[[~[~n]]*n]"]
+}
+
+test "layers that end in a name for identifiers still overrule the levels" {
+  grammar = "+: E -> E+T; E -> T; *: T -> T*N; T -> N; N -> n; N -> <E>"
+  expect groupings(grammar, "n+n*n", [level(:left, "*"), level(:left, "+")]) == ["[n+[n*n]]"]
+}
+
 test "a rule of one symbol takes no rank from a label that it shares" {
   grammar = "+: E -> E+E; r: E -> R; *: R -> E*E; r: E -> E^E; E -> n"
   for levels in [[level(:left, "r"), level(:left, "+")], [level(:left, "+"), level(:left, "r")]] {
