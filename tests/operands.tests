@@ -168,6 +168,35 @@ test "naming operands never changes the groupings that are kept" (seed: u32) {
   }
 }
 
+// Writes N, or a name for it, in place of most of the atoms. N has these rules too.
+fn Sample.with_named_atoms(self, edit rng: random.Rng, more: Str) -> Sample {
+  rules = @grammar.split(';').map(rule => rule.replace("n", ["n", "M", "N", "N"][rng.below(4)]))
+  Sample { ..self, grammar: rules.join(";") + "; M -> N; N -> n" + more }
+}
+
+test "a name for identifiers never changes the groupings, even if it has brackets" (seed: u32) {
+  var rng = random.new(seed)
+  for more in ["", "; N -> <E>", "; N -> <T>; N -> m"] {
+    sample = mixed_sample(edit rng)
+    named = sample.with_named_atoms(edit rng, more)
+    for input in sample.sentences(edit rng) {
+      expect named.groupings_of(input) == sample.groupings_of(input)
+    }
+  }
+}
+
+// A dotted name has the shape of a layer, so these grammars have no other rules of one symbol.
+test "nor does sharing a dotted name" (seed: u32) {
+  var rng = random.new(seed)
+  for more in ["; N -> N.n", "; N -> n.N"] {
+    sample = plain_sample(edit rng)
+    named = sample.with_named_atoms(edit rng, more)
+    for input in sample.sentences(edit rng) {
+      expect named.groupings_of(input) == sample.groupings_of(input)
+    }
+  }
+}
+
 // Adds a few rules of any shape for U and V, which the other rules never lead to.
 fn Sample.with_unreached_rules(self, edit rng: random.Rng) -> Sample {
   var grammar = copy @grammar
