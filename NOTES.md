@@ -20,6 +20,7 @@ None.
 14. With terminals off, rules 1 to 4 are about the derivations that use none of them, and their sentences. So the forest has each such derivation of the tokens exactly once, and a terminal that only leads to ones that are off isn't offered either.
 15. Switching terminals off never changes a rule's position or label, which levels are accepted, or how levels, filters and costs judge a tree.
 16. Rules that the start symbol never reaches never change which groupings precedence keeps.
+17. Nor does writing a name for a terminal, even if heads share it and it also has a rule for brackets.
 
 ## Other rules that a user would notice
 - A rule that's given twice, with the same label, is one rule. With different labels they're two, as two senses of a word would be.
@@ -38,6 +39,7 @@ None.
 - A layer isn't a name for the next one. So with `E -> E + T | T`, `T -> T * F | F`, `F -> ~ E | n` and a `~` tighter than `*`, `~n*n` keeps both readings.
 - With `Value -> E | ε`, Value in `E -> return Value` is an operand. So a loose `return` rejects `(return) + n`, which writing the rule twice would keep.
 - Precedence only rejects a phrase for a neighboring operator that could be its operand instead. One can't if a left operand can't end with its head, or a right operand can't begin with it. Nor can it if rules of one symbol link its head with the operand but don't lead from the operand to the head, as `Sum -> Term` doesn't lead from Term to Sum.
+- A rule of one symbol links nothing if that symbol can't have an operator at either end, as with `Name -> id | < E >`. If its operators all face one way, as with `Path -> id | Path . id`, it can make a layer, but it never stops a neighbor from competing.
 - Precedence may reject a sentence's only reading, since it judges each tree by itself. With layers for sums and products, `Factor -> ~ Sum`, `Sum -> Sum !` and a `~` looser than `*`, it rejects `~n!*n`, which can only be `(~(n!))*n`.
 - A listed label fails with `BadLevels` if no rule has it, if none of its rules has two or more symbols with a nonterminal first or last, or if it's listed twice. That depends on the grammar and the levels alone, and every rule counts, even one that's never reached. Of several bad labels the first that's listed is reported, and one that's listed twice counts from its first listing.
 - A phrase's cost is an Int, and a total can be of any size. A tree pays for each use of a phrase, empty or not, and nothing for its tokens.

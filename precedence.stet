@@ -167,12 +167,15 @@ fn Used.has_rule(self, passes: fn(u32, Rule) -> Bool) -> List<Bool> {
 type Outline { cores: List<Core>, first: End, last: End, layers: Layers }
 
 fn Outline.new(used: Used, take cores: List<Core>) -> Outline {
-  Outline {
-    first: End.new(used, cores, :first),
-    last: End.new(used, cores, :last),
-    layers: Layers.new(used, cores),
-    cores,
-  }
+  (first, last) = (End.new(used, cores, :first), End.new(used, cores, :last))
+  ends = used.graph((number, at) => Side.all.any(side => cores[number].can_be_at(side, at)))
+  layers = Layers.new(
+    used.graph((number, at) => cores[number].last <= at <= cores[number].first),
+    ends.ancestors(first.heads_with_operands()),
+    ends.ancestors(last.heads_with_operands()),
+  )
+
+  Outline { cores, first, last, layers }
 }
 
 // A symbol that can be empty is optional unless it's an operand, but an operand may only lead back
@@ -225,6 +228,11 @@ fn End.recursive_symbol(self, rule: Rule, core: Core, at: Size) -> u32? {
   if @components.labels[number] == @components.labels[rule.head] { number } else { none }
 }
 
+// Says of each nonterminal whether one of its rules has an operand at this end.
+fn End.heads_with_operands(self) -> List<Bool> {
+  List.filled_by(@steps.node_count, head => @steps.is_on_cycle(@components, head))
+}
+
 // Returns the recursive symbol that's furthest from this end.
 fn End.innermost_symbol(self, rule: Rule, core: Core) -> u32? {
   found =
@@ -240,11 +248,24 @@ fn End.has_operator(self, nonterminal: u32) -> Bool {
 
 // Rules that only rename, or do when the rest is empty, link nonterminals into a family. After
 // `Sum -> Term`, a Term can stand for a Sum, but not the other way round.
-type Layers { renames: Graph, family: List<u32> }
+//
+// Sharing a name for identifiers says nothing about two heads. So a symbol with no operator at its
+// ends links nothing, just as a terminal wouldn't. `close_family` isn't linked by a dotted name
+// either, or by any symbol whose operators all face one way, and so have nothing to settle.
+type Layers { renames: Graph, family: List<u32>, close_family: List<u32> }
 
-fn Layers.new(used: Used, cores: [Core]) -> Layers {
-  renames = used.graph((number, at) => cores[number].last <= at <= cores[number].first)
-  Layers { family: renames.connected_components().labels, renames }
+// The flags say which nonterminals can have an operator with a left operand at one of their ends,
+// and which can have one with a right operand.
+fn Layers.new(take renames: Graph, has_left: [Bool], has_right: [Bool]) -> Layers {
+  Layers {
+    family: linked_by(renames, symbol => has_left[symbol] or has_right[symbol]),
+    close_family: linked_by(renames, symbol => has_left[symbol] and has_right[symbol]),
+    renames,
+  }
+}
+
+fn linked_by(renames: Graph, is_link: fn(Size) -> Bool) -> List<u32> {
+  renames.filter_edges((_, edge) => is_link(edge.target)).connected_components().labels
 }
 
 fn Layers.is_in_family(self, symbol: Symbol, head: u32) -> Bool {
@@ -282,7 +303,8 @@ fn Layers.operand(self, symbol: u32, facing: End, rank: Rank?) -> Operand {
 
   // allow(slow-guard): the list that's checked has one item
   (at_end, can_stand_for) = (facing.steps.reachable([symbol]), @renames.reached([symbol]))
-  rivals = at_end.filter(head => can_stand_for[head] or @family[head] != @family[symbol])
+  rivals =
+    at_end.filter(head => can_stand_for[head] or @close_family[head] != @close_family[symbol])
   Operand { rivals: Frozen.of(Set.of(rivals)) }
 }
 
