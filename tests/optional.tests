@@ -1,0 +1,88 @@
+// Checks that lists and clauses are optional, and that a missing expression is an operand.
+
+import ./groupings { groupings, level }
+
+test "a list of clauses can have an empty rule" {
+  list = each("i: L -> eEtEL", "i: L -> LeEtE")
+  grammar = "i: E -> iEtEL; +: E -> E+E; E -> n; L ->; " + list
+  levels = [level(:right, "i"), level(:left, "+")]
+  expect groupings(grammar, "intnentn+n", levels) == ["[intn[ent[n+n]]]"]
+  expect groupings(grammar, "intn+n", levels) == ["[int[n+n]]"]
+}
+
+test "so can a list of expressions, though it can be just one of them" {
+  list = each("A -> AE", "A -> EA", "A -> L; L -> E; L -> LE", "A -> E; A -> EE")
+  grammar = "p: E -> pA; +: E -> E+E; E -> n; A ->; " + list
+  levels = [level(:right, "p"), level(:left, "+")]
+  expect groupings(grammar, "pn+n", levels) == ["[p[n+n]]"]
+  expect groupings(grammar, "pnn+n", levels) == ["[p[n[n+n]]]"]
+  expect groupings(grammar, "p+n", levels) == ["[p+n]"]
+}
+
+const dotted_names = "; P -> n; P -> P.n"
+
+test "an optional clause can begin with a dotted name" {
+  grammar = "&: E -> E&E; l: E -> ElEO; E -> P; O ->; O -> F; F -> P; F -> P=E" + dotted_names
+  levels = [level(:left, "&"), level(:left, "l")]
+  expect groupings(grammar, "nln&n", levels) == ["[[nln]&n]"]
+  expect groupings(grammar, "nlnln", levels) == ["[[nln]ln]"]
+  expect groupings(grammar, "nlnln", [level(:neither, "l")]).is_empty()
+}
+
+test "such a clause doesn't lose a sentence its only reading" {
+  grammar = "+: E -> T+T; E -> TO; -: T -> -T; T -> E!; T -> n; O ->; O -> P=E" + dotted_names
+  expect groupings(grammar, "-n+n", [level(:right, "-"), level(:left, "+")]) == ["[[-n]+n]"]
+}
+
+test "an optional list of clauses can follow a left operand, even one that can be missing" {
+  notes = each("L -> EO; O ->; O -> N; N -> @L; N -> N@L", "L -> EN; N ->; N -> N@L")
+  grammar = "+: E -> L+E; *: E -> L*E; E -> n; " + notes + each("", "; E ->")
+  levels = [level(:left, "+"), level(:left, "*")]
+  expect groupings(grammar, "n+n*n", levels) == ["[n+[n*n]]"]
+  expect groupings(grammar, "n+n+n", levels) == ["[[n+n]+n]"]
+  expect groupings(grammar, "n+n+n", [level(:neither, "+")]).is_empty()
+}
+
+test "such a list doesn't lose a reading" {
+  grammar = "E -> n; p: E -> E!O; O ->; O -> A; p: A -> @E; p: A -> A@E"
+  expect groupings(grammar, "n!@n!@n", [level(:right, "p")])
+    == ["[n![@[n![@n]]]]", "[n![[@[n!]]@n]]"]
+}
+
+test "a pair of expressions can be optional" {
+  grammar = "y: E -> yO; +: E -> E+E; E -> n; O ->; O -> E:E"
+  levels = [level(:right, "y"), level(:left, "+")]
+  expect groupings(grammar, "y+n", levels) == ["[y+n]"]
+  expect groupings(grammar, "yn:n+n", levels) == ["[y[n:[n+n]]]"]
+}
+
+test "a clause whose one expression is missing doesn't hide the operand behind it" {
+  grammar = "&: E -> E&E; l: E -> ElEA; E -> n; E ->; A -> E; A -> E:E"
+  kept = groupings(grammar, "nln&n", [level(:left, "&"), level(:left, "l")])
+  expect kept.has("[[nln]&n]") and not kept.has("[nl[n&n]]")
+}
+
+// If what's missing were optional, the ~ would have no operand, and could stay apart from the +.
+test "a missing expression is an operand, however its operators are written" {
+  grammar = each(
+    "~: E -> ~E; +: E -> E+E; E -> n; E ->",
+    "~: E -> ~E; +: E -> E+n; E ->",
+    "E -> S; E -> P; E -> n; E ->; +: S -> E+E; ~: P -> ~E",
+    "E -> S; E -> P; E -> n; E ->; +: S -> E+n; ~: P -> ~E",
+    "E -> S; E -> P; E -> F; E ->; +: S -> E+E; ~: P -> ~E; F -> n; F -> E!",
+    "E -> S; E -> n; E ->; +: S -> E+E; ~: S -> ~E; S -> (E)",
+    "+: E -> E+T; E -> T; *: T -> T*F; T -> F; ~: F -> ~E; F -> n; F ->",
+    "~: E -> ~R; +: E -> E+E; E -> n; E ->; R -> EN; N ->; N -> '",
+  )
+
+  kept = groupings(grammar, "~+n", [level(:right, "~"), level(:left, "+")])
+  expect kept == ["[~[+n]]"]
+}
+
+test "so is a name for an expression or for nothing, and any name for that" {
+  value =
+    each("V -> E; V ->", "V -> W; W -> E; W ->", "V -> G; V ->; G -> E", "V -> E; V -> Z; Z ->")
+  sums = each("+: E -> E+E; E -> n", "+: E -> E+T; E -> T; T -> n; T -> -E")
+  levels = [level(:right, "r"), level(:left, "+")]
+  expect groupings("r: E -> rV; {sums}; {value}", "r+n", levels).is_empty()
+}
