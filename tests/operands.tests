@@ -6,7 +6,7 @@
 import earley { Associativity, Forest, Level, Rule, Tree }
 import random
 import ./compare { derivation_of, described, parse, walk }
-import ./groupings { groupings, level }
+import ./groupings { distinct_groupings, groupings, level }
 import ./model { Derivation }
 import ./notation { forest_of, parser_after, rules_of }
 
@@ -238,13 +238,18 @@ fn some_of(edit rng: random.Rng, symbols: Str) -> Text {
 fn written_out(body: Str) -> List<Text> {
   if body.is_empty() { return [""] }
   rests = written_out(body[1..])
-  at = "ABCD".find(body[0]) else return rests.map(rest => body[..1] + rest)
-  rests + rests.map(rest => "WXYZ"[at..at + 1] + rest)
+  at = "ABCDO".find(body[0]) else return rests.map(rest => body[..1] + rest)
+  rests + rests.map(rest => "WXYZP"[at..at + 1] + rest)
 }
 
 // Puts optional symbols at the ends of the rules, and ranks some of those that had one symbol.
 // Returns that, and the same with its rules written out.
-fn Sample.with_optional_symbols(self, edit rng: random.Rng) -> (Sample, Sample) {
+fn Sample.with_optional_symbols(
+  self,
+  edit rng: random.Rng,
+  before: Str = "AABD",
+  after: Str = "AABC",
+) -> (Sample, Sample) {
   var short = List<Text>(), long = List<Text>()
   for rule in @grammar.split(';') {
     (head, rest) = rule.cut_text("->")
@@ -256,7 +261,7 @@ fn Sample.with_optional_symbols(self, edit rng: random.Rng) -> (Sample, Sample) 
     }
 
     label = if core.size == 1 and rng.chance(0.3) { "+:" } else { "" }
-    body = some_of(edit rng, "AABD") + core + some_of(edit rng, "AABC")
+    body = some_of(edit rng, before) + core + some_of(edit rng, after)
     short.push("{label}{head}-> {body}")
     long.append(written_out(body).map(each => "{label}{head}-> {each}"))
   }
@@ -267,10 +272,15 @@ fn Sample.with_optional_symbols(self, edit rng: random.Rng) -> (Sample, Sample) 
   )
 }
 
+// Returns a grammar that may have layers and names.
+fn named_sample(edit rng: random.Rng) -> Sample {
+  sample = plain_sample(edit rng).layered(edit rng)
+  if rng.chance(0.3) { sample.with_names(edit rng) } else { sample }
+}
+
 // Returns any of the grammars above, in which E can sometimes be empty.
 fn mixed_sample(edit rng: random.Rng) -> Sample {
-  var sample = plain_sample(edit rng).layered(edit rng)
-  if rng.chance(0.3) { sample = sample.with_names(edit rng) }
+  var sample = named_sample(edit rng)
   if rng.chance(0.2) { sample.grammar.add("; E ->") }
   sample
 }
@@ -281,6 +291,50 @@ test "optional symbols keep the groupings that the rules would if written out" (
   for input in long.sentences(edit rng) {
     // Two optional symbols that are alike can give one grouping in two ways.
     expect Set.of(short.groupings_of(input)) == Set.of(long.groupings_of(input))
+  }
+}
+
+// Returns rules for an optional list or clause O, and for P, which is the same but never left out.
+// Each item is an expression with or without other words, or else just a word.
+fn list_or_clause(edit rng: random.Rng) -> Text {
+  items = ["E", "E", "T", ",E", "E,", "E,E", ",T", "Q,E", "EC", "DE"]
+  (item, label) = (items[rng.below(items.size)], ["", "+: "][rng.below(2)])
+  other = [",E", "E,", "a", "Q"][rng.below(4)]
+  (optional, present) = match rng.below(9) {
+    0 => ("O -> O{item}", "P -> {item}; P -> P{item}")
+    1 => ("O -> {item}O", "P -> {item}; P -> {item}P")
+    2 => ("O -> P", "P -> {item}; P -> P,{item}")
+    3 => ("O -> P", "P -> {item}; P -> {item},P")
+    4 => ("O -> P", "P -> {item}R; R ->; R -> ,{item}R")
+    5 => ("O -> P", "P -> {item}; P -> R; R -> P,{item}")
+    6 => ("O -> OR", "P -> R; P -> PR; R -> ,{item}; R -> {other}")
+    7 => ("O -> P", "P -> ,{item}; P -> {other}; P -> P,{item}; P -> P{other}")
+    else => ("O -> {item},; O -> {other}", "P -> {item},; P -> {other}")
+  }
+
+  rules = "{optional}; {present}".split(';').map(rule => "; {label}{rule.trim()}")
+  "; O ->; Q -> a; Q -> Qb" + rules.join("")
+}
+
+// Returns a grammar in which E can be missing. It keeps to README.md's limits: E recurses at both
+// ends, and no name for it has a name in turn.
+fn sample_with_missing(edit rng: random.Rng) -> Sample {
+  var sample = plain_sample(edit rng)
+  sample.grammar.add("; E ->; +: E -> E+E" + ["", "; T -> E", "; E -> T; T -> F"][rng.below(3)])
+  sample
+}
+
+test "an optional list or clause keeps the groupings that writing its rule twice does" (seed: u32) {
+  var rng = random.new(seed)
+  sample = if rng.chance(0.3) { sample_with_missing(edit rng) } else { named_sample(edit rng) }
+  var (short, long) = sample.with_optional_symbols(edit rng, before: "AO", after: "AOO")
+  rules = list_or_clause(edit rng)
+  short.grammar.add(rules)
+  long.grammar.add(rules)
+  for input in long.sentences(edit rng) {
+    if input.size > 5 { continue }
+    expect distinct_groupings(short.grammar, input, sample.levels)
+      == distinct_groupings(long.grammar, input, sample.levels)
   }
 }
 
