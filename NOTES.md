@@ -1,7 +1,7 @@
 # Notes
 
 ## Open questions about the spec
-None.
+- Is it right to take a nonterminal that recurses at only one end for a list, even where it's meant as an expression? `E -> E + T | T | ε` with `T -> ~ E` has just the shape of `Args -> Args , E | E | ε` with `E -> print Args`, so one rule can't tell them apart. For now both are optional, since rule 8 has to hold for the list. README.md gives this limit.
 
 ## What must always hold
 1. The parser accepts exactly my grammar's sentences, whatever the grammar is.
@@ -11,7 +11,7 @@ None.
 5. A filter removes the derivations that it rejects, keeps the rest, and never adds or repeats one.
 6. Parsing and building the forest take at most cubic time in the number of tokens.
 7. Precedence only removes trees, and whether it keeps one never depends on what other trees the forest has. It takes at most cubic time too.
-8. Naming an operand, or making a symbol optional instead of writing its rule twice, never changes which groupings precedence keeps. There are two exceptions: a layer isn't a name for the next one, and an operand that can be empty, such as Value with `Value -> E | ε`, isn't optional.
+8. Naming an operand, or making a list or a clause optional instead of writing its rule twice, never changes which groupings precedence keeps. There are two exceptions: a layer isn't a name for the next one, and a missing expression, such as Value with `Value -> E | ε`, isn't optional. README.md says how an expression is told from a list, and the limits of that.
 9. The ranked listing gives only the forest's trees, each at its true cost, never repeats one, and never gives one while a cheaper one is still to come. It ends only when all have come.
 10. Keeping the cheapest keeps every tree of the least cost exactly once, and nothing else.
 11. A phrase's listed cost is that of some tree of the forest that uses it, and no tree that uses it costs less.
@@ -34,7 +34,9 @@ None.
 - A tree names a repeated rule by its first position.
 - An end of a rule is an operand only if it leads back to the rule's head: directly, or through other rules' symbols at that same end, past any that are optional. Precedence only applies to operands. Rules that can never be finished or are never reached don't count, but one that only needs a terminal that's off does.
 - In each tree, precedence looks past the optional symbols at either end of a rule that cover no tokens there, ranked rule or not. One that's present hides what's behind it. Where just one symbol is left, the phrase only renames it, and has no rank.
-- A symbol that can be empty is optional, unless it's an operand. It's one if it can be a phrase of its rule's head and nothing more. It's also one if it leads back, it can have an operator at its other end to compete for it, and it's the innermost symbol at its end that leads back, or rules of one symbol link it with that. So in `if E then E Else`, Else is optional and E isn't.
+- A symbol that can be empty is optional at an end where it doesn't lead back, whatever it is.
+- An expression's own operators are its rules. If it can be an atom, which is a rule with no operand such as `E -> n`, they're also those of its names, of the layers that it recurses through, and of the heads that it's renamed to and that can't be atoms. If it has an atom of its own, it's also an expression if it can be a phrase with itself as both operands.
+- In finding expressions, a rule such as `Left -> E Opt` is a name for E. If both symbols can be empty it's a name for Opt too, unless E's own rules show that E is an expression.
 - A rule of one symbol that leads back at either end names an operand, and precedence sees through it on both sides, even if its head has other rules. But a head is a layer if one of its rules has the head, or a name for it, at one end, and at the other a symbol that rules of one symbol link with it. Precedence only sees through a layer's rule of one symbol at an end where that leads back.
 - A layer isn't a name for the next one. So with `E -> E + T | T`, `T -> T * F | F`, `F -> ~ E | n` and a `~` tighter than `*`, `~n*n` keeps both readings.
 - With `Value -> E | ε`, Value in `E -> return Value` is an operand. So a loose `return` rejects `(return) + n`, which writing the rule twice would keep.

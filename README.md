@@ -89,9 +89,26 @@ A filter returns a new forest, or none if no tree is left, and you can filter th
   - An end of a rule is only an operand if it leads back to the rule's head. A label is accepted even if neither end does, as in `Comparison -> Sum < Sum`, and then it changes nothing.
   - An operand can have a name of its own, as with `E -> Left + Right`, `Left -> E` and `Right -> E`. But a layer such as `Sum -> Sum + Term | Term` isn't a name for Term, so an operator that takes a whole Sum and is tighter than Term's can leave a sentence ambiguous. NOTES.md has an example.
   - Rules can share a name for identifiers, such as `Name -> id | < E >`, and that changes no grouping. Nor do rules that the start symbol never reaches.
-  - It looks past the optional symbols at a rule's ends wherever they're empty, as if the rule were written with and without each. One that's present hides what's behind it. An operand that can itself be empty stays an operand, and that includes Value in `E -> return Value` with `Value -> E | ε`.
+  - It looks past the optional symbols at a rule's ends wherever they're empty, as if the rule were written with and without each. One that's present hides what's behind it. A missing expression stays an operand. See [Optional or missing](#optional-or-missing).
   - It goes by the grammar, and not by which other readings there are. So with several nonterminals it can reject a sentence's only reading. NOTES.md has an example.
 - **`forest.filter_in_context(top, child_context, keep)`** passes a value of your own down the tree, for a test that depends on what's above a phrase. tests/filters.tests uses it to give each `else` to the nearest `if`. On a forest with cycles, it never ends if `keep` passes in infinitely many contexts.
+
+### Optional or missing
+**A symbol that can be empty is optional, unless it's an expression or just a name for one. An expression is a nonterminal that recurses at both ends:** its own operators have it as a left operand and as a right one. You can name those operators or their operands, or put them in layers. A list recurses at one end and a clause at neither, since the operators of the expressions inside them aren't their own.
+
+| Symbol | What it is | When it's empty |
+|-|-|-|
+| `E -> E + E \| n \| ε`, or `E -> - E \| E ! \| n \| ε` | an expression | an operand |
+| `Value -> E \| ε` | a name for one | an operand |
+| `Args -> ε \| Args E`, or `Args -> ε \| E Args` | a list | optional |
+| `Else -> ε \| else E`, or `Range -> ε \| E \| E : E` | a clause | optional |
+
+So if they're looser than `+`, `print Args` keeps `(print) + n`, and `return Value` rejects `(return) + n`.
+
+**The limit is that this goes by shape,** and not by what you meant.
+- A list or a clause that recurses at both ends is an expression. `Args -> ε | E | Args , Args` is one, and so is `Bound -> ε | * | E` in `E -> Bound .. Bound`. If you mean it to be optional, leave out its empty rule, and write the rule that uses it twice.
+- A layer that recurses at one end, as `E -> E + T | T` does, is a list. So an empty rule makes it optional, and a `Value -> E | ε` for it is optional too. For a missing operand, give the empty rule to the innermost layer.
+- A symbol that has no empty rule, but can be just a missing expression, could be either. It's an operand unless the rule has another operand right behind it. If that one is optional, as in `Left -> Tags Term`, writing the rule twice may keep other groupings.
 
 ## Costs
 To find the plausible readings, give each phrase a cost. It's an Int, and can depend on the rule and the span. A tree costs the sum over its phrases, including empty ones, and one that's used twice is paid for twice. Tokens are free. Totals are exact at any size, and are `big.Nat`s, as counts are.
@@ -196,6 +213,6 @@ The tests compare the package with slow models that share no code with it:
 - **Costs,** chosen at random with many ties and zeros. On the small cases, before and after a filter, the ranking and the cheapest trees are compared with the trees that were written out. On those and on large cases, a model that walks the forest checks the costs and sizes of the first twelve trees, the whole list of phrases, which phrases are asked about and which negative one is named.
 - **Dialects.** With terminals off, the small cases check the predictions, the forest, its count and its iterator, and the large random ones check the predictions.
 
-Other tests compare precedence with itself on random grammars. They check that a tree is kept from a whole forest just when it's kept alone. They also check that no grouping changes when you name an operand or an identifier, add rules that the start symbol never reaches, switch off terminals that the sentence lacks, or write a rule with and without its optional symbols. That last doesn't hold of every grammar: REVIEWS.md has an optional, left-recursive list of clauses that changes what's kept.
+Other tests compare precedence with itself on random grammars. They check that a tree is kept from a whole forest just when it's kept alone. They also check that no grouping changes when you name an operand or an identifier, add rules that the start symbol never reaches, switch off terminals that the sentence lacks, or write a rule with and without its optional symbols. Those include lists and clauses of many shapes, within the limits that are given [above](#optional-or-missing).
 
-The bounds on time and memory aren't proved, and nor is it proved that every call returns. test/growth.py counts the work of feeding, building the forest, each filter, finding the first tree and each call on costs, on ten grammars. It fails if doubling the input shows one of them growing faster than cubic, or faster than linear or quadratic where that's expected. It holds their memory and `count()`'s to the forest's bound, and feeding's to quadratic. It allows 0.25 in the exponent. `count()`'s work isn't bounded there, since its numbers grow with the input too: 200,000 words of two senses each take about a second, and five times as many take 25 times as long. Indexes and conversions that aren't proved safe are checked at run time.
+The bounds on time and memory aren't proved, and nor is it proved that every call returns. test/growth.py counts the work of feeding, building the forest, each filter, finding the first tree and each call on costs, on eleven grammars. It fails if doubling the input shows one of them growing faster than cubic, or faster than linear or quadratic where that's expected. It holds their memory and `count()`'s to the forest's bound, and feeding's to quadratic. It allows 0.25 in the exponent. `count()`'s work isn't bounded there, since its numbers grow with the input too: 200,000 words of two senses each take about a second, and five times as many take 25 times as long. Indexes and conversions that aren't proved safe are checked at run time.

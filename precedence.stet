@@ -7,6 +7,7 @@
 // A rule with optional symbols at its ends stands for several operators. Each phrase is judged as
 // the one that's left when those that cover no tokens are struck out.
 
+part optional
 part proofs/precedence
 
 import graph { Components, Graph }
@@ -62,7 +63,7 @@ data Role { left: Operand?, right: Operand? }
 internal fn forms_of(grammar: Tables, levels: [Level]) -> List<Forms> fails BadLevels {
   ranks = ranks_of(grammar, levels)
   used = Used.new(grammar)
-  Outline { cores, first, last, layers } = Outline.without_optional_symbols(grammar, used)
+  Outline { cores, first, last, layers, .. } = Outline.without_optional_symbols(grammar, used)
   is_layer = used.has_rule((number, rule) => layers.makes_a_layer(rule, cores[number]))
 
   List.filled_by(grammar.rules.size, number => {
@@ -129,6 +130,9 @@ fn Core.can_be_at(self, side: Side, at: Int) -> Bool {
   if side == :first { at <= @first } else { at >= @last }
 }
 
+// Says whether the symbol at this position can be all that's left of its rule.
+fn Core.can_be_alone(self, at: Int) -> Bool { @last <= at <= @first }
+
 // `by_head` has the numbers of each nonterminal's rules, apart from those that no sentence can use,
 // because they can never be finished or the start symbol never reaches them.
 type Used { rules: [Rule], by_head: List<List<u32>> }
@@ -163,54 +167,30 @@ fn Used.has_rule(self, passes: fn(u32, Rule) -> Bool) -> List<Bool> {
   @by_head.map(numbers => numbers.any(number => passes(number, @rules[number])))
 }
 
-// What leads to what in a grammar, given a core for each of its rules.
-type Outline { cores: List<Core>, first: End, last: End, layers: Layers }
+// Returns the numbers of these heads' rules.
+fn Used.rules_of(self, heads: [Bool]) -> List<u32> {
+  var found = List<u32>()
+  for head, numbers in @by_head {
+    if heads[head] { found.extend(numbers) }
+  }
+
+  found
+}
+
+// What leads to what in a grammar, given a core for each of its rules. `ends` has the steps of both
+// `first` and `last`.
+type Outline { cores: List<Core>, first: End, last: End, ends: Graph, layers: Layers }
 
 fn Outline.new(used: Used, take cores: List<Core>) -> Outline {
   (first, last) = (End.new(used, cores, :first), End.new(used, cores, :last))
   ends = used.graph((number, at) => Side.all.any(side => cores[number].can_be_at(side, at)))
   layers = Layers.new(
-    used.graph((number, at) => cores[number].last <= at <= cores[number].first),
+    used.graph((number, at) => cores[number].can_be_alone(at)),
     ends.ancestors(first.heads_with_operands()),
     ends.ancestors(last.heads_with_operands()),
   )
 
-  Outline { cores, first, last, layers }
-}
-
-// A symbol that can be empty is optional unless it's an operand, but an operand may only lead back
-// past optional symbols. So the operands are found by first looking past all that can be empty.
-fn Outline.without_optional_symbols(grammar: Tables, used: Used) -> Outline {
-  smallest =
-    grammar.rules.map(rule => Core.new(rule, (_, at) => is_nullable(grammar, rule.body[at])))
-  rough = Outline.new(used, smallest)
-  cores = List.filled_by(grammar.rules.size, number => {
-    rule = grammar.rules[number]
-    Core.new(rule, (side, at) => {
-      is_nullable(grammar, rule.body[at]) and not rough.is_operand(rule, smallest[number], side, at)
-    })
-  })
-
-  if cores == smallest { rough } else { Outline.new(used, cores) }
-}
-
-fn is_nullable(grammar: Tables, symbol: Symbol) -> Bool {
-  symbol is :nonterminal(number) and grammar.nonterminals[number].is_nullable
-}
-
-// Says whether a symbol that can be empty is an operand at this side.
-fn Outline.is_operand(self, rule: Rule, core: Core, side: Side, at: Size) -> Bool {
-  if @layers.can_be(rule.body[at], rule.head) { return true }
-
-  end = if side == :first { @first } else { @last }
-  facing = if side == :first { @last } else { @first }
-  symbol = end.recursive_symbol(rule, core, at) else return false
-
-  // Else leads back in `if E then E Else`, but no operator can compete for it. One can if it's a
-  // list of such clauses, but that's still of another family than the operand behind it.
-  facing.has_operator(symbol)
-    and end.innermost_symbol(rule, core) is some(inner)
-    and @layers.family[symbol] == @layers.family[inner]
+  Outline { cores, first, last, ends, layers }
 }
 
 // Says which nonterminals each one can have at one of its ends.
@@ -231,19 +211,6 @@ fn End.recursive_symbol(self, rule: Rule, core: Core, at: Size) -> u32? {
 // Says of each nonterminal whether one of its rules has an operand at this end.
 fn End.heads_with_operands(self) -> List<Bool> {
   List.filled_by(@steps.node_count, head => @steps.is_on_cycle(@components, head))
-}
-
-// Returns the recursive symbol that's furthest from this end.
-fn End.innermost_symbol(self, rule: Rule, core: Core) -> u32? {
-  found =
-    List.filled_by(rule.body.size, at => @recursive_symbol(rule, core, at)).filter_map(each => each)
-  if @side == :first { found.last() } else { found.first() }
-}
-
-// Says whether the nonterminal can have a phrase at this end that has an operand there.
-fn End.has_operator(self, nonterminal: u32) -> Bool {
-  // allow(slow-guard): the list that's checked has one item
-  @steps.reachable([nonterminal]).any(head => @steps.is_on_cycle(@components, head))
 }
 
 // Rules that only rename, or do when the rest is empty, link nonterminals into a family. After

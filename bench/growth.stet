@@ -14,6 +14,7 @@ table Family  | rules: Str                               | unit: Str  | ending: 
   cycles      | "SSS SA ASS AS Sa S"                     | "a"        | ""
   operators   | "EE+E EE*E E-E En"                       | "n+-n*"    | "n"
   optional    | "ETL+RN EL*RC En LE REN T T@ N N! C C:E" | "n+n!*@n+" | "n"
+  lists       | "E#A EE+E En A AAE"                      | "#nn+"     | "n"
 }
 
 // Each stage but the first two starts from the forest.

@@ -27,6 +27,7 @@ FAMILIES = {
     "cycles": (60, 3, 2, 3, 3),
     "operators": (40, 3, 2, 3, 3),
     "optional": (25, 3, 2, 3, 3),
+    "lists": (40, 3, 2, 3, 3),
 }
 
 # Hash tables grow in jumps, and a sort or a search adds a logarithm.

@@ -56,6 +56,11 @@ test "a pair of expressions can be optional" {
   expect groupings(grammar, "yn:n+n", levels) == ["[y[n:[n+n]]]"]
 }
 
+test "so can a pair of left operands after one, even if they can be missing" {
+  grammar = "+: E -> E+E; *: E -> L*E; E -> n; E ->; L -> EO; O ->; O -> a; O -> L:L"
+  expect groupings(grammar, "n+n*n", [level(:left, "+"), level(:left, "*")]) == ["[n+[n*n]]"]
+}
+
 test "a clause whose one expression is missing doesn't hide the operand behind it" {
   grammar = "&: E -> E&E; l: E -> ElEA; E -> n; E ->; A -> E; A -> E:E"
   kept = groupings(grammar, "nln&n", [level(:left, "&"), level(:left, "l")])
@@ -85,4 +90,19 @@ test "so is a name for an expression or for nothing, and any name for that" {
   sums = each("+: E -> E+E; E -> n", "+: E -> E+T; E -> T; T -> n; T -> -E")
   levels = [level(:right, "r"), level(:left, "+")]
   expect groupings("r: E -> rV; {sums}; {value}", "r+n", levels).is_empty()
+}
+
+test "the rule goes by shape, so a layer with an empty rule of its own is a list" {
+  grammar = "+: E -> E+T; E -> T; E ->; ~: T -> ~E; T -> n"
+  expect groupings(grammar, "~+n", [level(:right, "~"), level(:left, "+")]) == ["[~+n]", "[~[+n]]"]
+}
+
+test "and a list that recurses at both ends is an expression" {
+  grammar = "p: E -> pA; +: E -> E+E; E -> n; A ->; A -> E; A -> A,A"
+  expect groupings(grammar, "p+n", [level(:right, "p"), level(:left, "+")]).is_empty()
+}
+
+test "so is a clause with an atom of its own that can be both operands of one rule" {
+  grammar = "r: E -> B.B; +: E -> E+E; E -> n; B ->; B -> *; B -> E"
+  expect groupings(grammar, "n.+n", [level(:right, "r"), level(:left, "+")]).is_empty()
 }
