@@ -53,13 +53,13 @@ demo/main.stet is a longer example, which completes and reads queries:
 |-|-|
 | `Grammar.new(start, rules)` | Prepares any list of rules. Terminals are values of your own type, and nonterminals are names. |
 | `grammar.unproductive_names()` | Lists the nonterminals that derive nothing, such as misspelled ones. |
-| `Parser.new(grammar, matches, off: [])` | Starts a parse, without any terminals that are listed in `off`. See [Dialects](#dialects). To try a token and go back, feed a copy. |
+| `Parser.new(grammar, matches, off: [])` | Starts a parse, without any terminals that are listed in `off`. See [Dialects](#dialects). To try a token and go back, feed a copy. Copying a parser takes time in proportion to what it has parsed. |
 | `parser.feed(token)`, `feed_all(tokens)` | Accepts a token, or fails with `Refused` and changes nothing. `feed_all` stops there. |
 | `parser.expected()` | Lists the terminals that some sentence continues with, before any filtering. |
 | `parser.is_complete()` | Says whether the tokens so far are a sentence. |
 | `parser.forest()` | Returns their derivations, or none if they aren't a sentence. |
 | `forest.count()`, `is_ambiguous()` | Counts the trees without listing them: `:finite(n)`, of any size, or `:infinite`. |
-| `forest.trees()` | Gives each tree once, as you ask for it. If there are infinitely many, it never ends, but reaches any one of them in time. |
+| `forest.trees()` | Gives each tree once, as you ask for it. If there are infinitely many, it never ends, but reaches any one of them in time. The first needn't be small, but `trees_by_cost(_ => 0)` gives a smallest one first. |
 | `forest.only_tree()` | Returns the tree, or none if there are several. |
 | `forest.trees_by_cost(cost)`, `keep_cheapest(cost)`, `phrases_by_cost(cost)` | Rank the readings. See [Costs](#costs). |
 | `forest.root()`, `node(id)`, `alternatives(id)`, `phrase(id, alternative)` | Walk the forest itself. forest.stet describes its layout. |
@@ -85,7 +85,7 @@ Starting with something off takes about as long as `Grammar.new`. To do that jus
 A filter returns a new forest, or none if no tree is left, and you can filter that one again. Its nodes have new ids, so don't carry a NodeId over.
 - **`forest.filter(phrase => …)`** keeps the trees whose phrases all pass.
 - **`forest.filter_by_precedence(levels)`** ranks rules by their labels, from the loosest level to the tightest, and each level is `:left`, `:right` or `:neither`. It handles `E -> E op E`, `E -> op E` and `E -> E op` as yacc does, so with a loose `not`, `a * not b + c` has the one reading `a * not (b + c)`. A rule that isn't listed is never rejected, and where layers such as `Sum -> Sum + Term` have settled which of two operators goes inside the other, their levels aren't compared.
-  - Label the rule that has the operands. A label fails with `BadLevels` unless one of its rules has two or more symbols, with a nonterminal first or last. So in `E -> E Op E`, a label on `Op -> +` is refused.
+  - Label the rule that has the operands. A label fails with `BadLevels` unless one of its rules has two or more symbols, with a nonterminal first or last. So in `E -> E Op E`, a label on `Op -> +` is refused. A label on `Op -> Not like`, or on a left-factored `Tail -> + E`, is accepted but may leave both readings.
   - An end of a rule is only an operand if it leads back to the rule's head. A label is accepted even if neither end does, as in `Comparison -> Sum < Sum`, and then it changes nothing.
   - An operand can have a name of its own, as with `E -> Left + Right`, `Left -> E` and `Right -> E`. But a layer such as `Sum -> Sum + Term | Term` isn't a name for Term, so an operator that takes a whole Sum and is tighter than Term's can leave a sentence ambiguous. NOTES.md has an example.
   - Rules can share a name for identifiers, such as `Name -> id | < E >`, and that changes no grouping. Nor do rules that the start symbol never reaches.
@@ -174,7 +174,7 @@ fn main() {
 Each call asks your function once about each phrase that's in some tree of this forest, and passes on its failure. Zero is allowed. If any cost is negative, the call fails with `NegativeCost` before giving anything, and that names the first such phrase by start, then end, then the rule's position.
 
 ## Speed
-Feeding takes at most cubic time and quadratic memory, and the forest takes at most cubic time and memory, counting a hash lookup as one step. Nothing recurses, so deep nesting is fine. Write a long list with left recursion, which is linear, since right recursion is quadratic. These times are from bench/main.stet, which slow/costs.sh runs in full:
+Feeding takes at most cubic time and quadratic memory, and the forest takes at most cubic time and memory, counting a hash lookup as one step. Nothing recurses, so deep nesting can't overflow the stack. Write a long list with left recursion, which is linear. Right recursion, including a long run of prefix operators, can make feeding quadratic, and can make building the forest quadratic even where feeding is fast. These times are from bench/main.stet, which slow/costs.sh runs in full:
 
 | Input | Tokens | Feeding | Forest | Counting |
 |-|-:|-:|-:|-:|

@@ -2,6 +2,8 @@
 
 Small letters and signs are terminals, the first head is the start symbol, and a label is in square brackets. Levels go from loosest to tightest.
 
+Nothing below is still open. Both bugs are fixed, as are the points on `yield Opt`, lists with an empty rule, shared names and rules that are never reached. The owner settled the rest as built, and README.md gives those limits.
+
 ## 2027-01-06, at 8350f32
 One bug was found, in precedence. Everything was run from a project that imports the package.
 
