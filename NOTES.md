@@ -1,26 +1,21 @@
 # Notes
 
-## Open questions about the spec
-- Is it right to take a nonterminal that recurses at only one end for a list, even where it's meant as an expression? `E -> E + T | T | ε` with `T -> ~ E` has just the shape of `Args -> Args , E | E | ε` with `E -> print Args`, so one rule can't tell them apart. For now both are optional, since rule 8 has to hold for the list. README.md gives this limit.
-
 ## What must always hold
 1. The parser accepts exactly my grammar's sentences, whatever the grammar is.
 2. A terminal is offered exactly when some sentence continues with it.
 3. A token is refused exactly when it fits nothing, and then the parser is as it was.
 4. Every derivation is in the forest exactly once, and nothing else is. The forest has a cycle exactly when there are infinitely many.
-5. A filter removes the derivations that it rejects, keeps the rest, and never adds or repeats one.
-6. Parsing and building the forest take at most cubic time in the number of tokens.
-7. Precedence only removes trees, and whether it keeps one never depends on what other trees the forest has. It takes at most cubic time too.
-8. Naming an operand, or making a list or a clause optional instead of writing its rule twice, never changes which groupings precedence keeps. There are two exceptions: a layer isn't a name for the next one, and a missing expression, such as Value with `Value -> E | ε`, isn't optional. README.md says how an expression is told from a list, and the limits of that.
-9. The ranked listing gives only the forest's trees, each at its true cost, never repeats one, and never gives one while a cheaper one is still to come. It ends only when all have come.
-10. Keeping the cheapest keeps every tree of the least cost exactly once, and nothing else.
-11. A phrase's listed cost is that of some tree of the forest that uses it, and no tree that uses it costs less.
-12. The first ranked tree, keeping the cheapest and the list of phrases each take time and memory about proportional to the size of the forest and of the answer, up to a logarithm, however many trees there are or tie.
-13. A terminal that's off is never offered, and no tree uses it.
-14. With terminals off, rules 1 to 4 are about the derivations that use none of them, and their sentences. So the forest has each such derivation of the tokens exactly once, and a terminal that only leads to ones that are off isn't offered either.
-15. Switching terminals off never changes a rule's position or label, which levels are accepted, or how levels, filters and costs judge a tree.
-16. Rules that the start symbol never reaches never change which groupings precedence keeps.
-17. Nor does writing a name for a terminal, even if heads share it and it also has a rule for brackets.
+5. With terminals off, rules 1 to 4 are about the derivations that use none of them, and their sentences. So a terminal that's off is never offered or used, and nor is one that only leads to those. Rules keep their positions and labels, the same levels are accepted, and levels, filters and costs judge each tree as they do with nothing off.
+6. A filter removes the derivations that it rejects, keeps the rest, and never adds or repeats one. Precedence is such a filter, so whether it keeps a tree never depends on what other trees the forest has.
+7. These ways of rewriting a grammar never change which groupings precedence keeps:
+   - Naming an operand. A layer isn't a name for the next one.
+   - Naming a terminal, even if heads share the name and it also has a rule for brackets.
+   - Making a list or a clause optional instead of writing its rule twice. A missing expression, such as Value with `Value -> E | ε`, isn't optional. README.md says how an expression is told from a list, and the limits of that.
+   - Adding rules that the start symbol never reaches.
+8. The ranked listing gives only the forest's trees, each at its true cost, never repeats one, and never gives one while a cheaper one is still to come. It ends only when all have come.
+9. Keeping the cheapest keeps every tree of the least cost exactly once, and nothing else.
+10. A phrase's listed cost is that of some tree of the forest that uses it, and no tree that uses it costs less.
+11. Parsing, building the forest and applying precedence take at most cubic time in the number of tokens. The first ranked tree, keeping the cheapest and the list of phrases each take time and memory about proportional to the size of the forest and of the answer, up to a logarithm, however many trees there are or tie.
 
 ## Other rules that a user would notice
 - A rule that's given twice, with the same label, is one rule. With different labels they're two, as two senses of a word would be.
