@@ -39,6 +39,19 @@ test "a context gives each else to the nearest if, however deep that is" {
   expect tree.bracketed(at => input[at..at + 1]) == "(S i (S i (S x) e (S i (S x) e (S x))))"
 }
 
+test "a node that two trees share can pass in one's context and fail in the other's" {
+  forest = forest_of("S -> A; S -> B; A -> X; B -> X; X -> a", "a")
+  expect "{forest.count()}" == "2"
+
+  kept = try forest.filter_in_context(
+    false,
+    (_, place) => place.head == "B",
+    (is_in_b, phrase) => { is_in_b or phrase.head != "X" },
+  )
+
+  expect (try kept.only_tree()).bracketed(_ => "a") == "(S (B (X a)))"
+}
+
 data Stop {}
 
 test "a filter passes its closure's failure on" {

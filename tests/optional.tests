@@ -97,6 +97,13 @@ test "the rule goes by shape, so a layer with an empty rule of its own is a list
   expect groupings(grammar, "~+n", [level(:right, "~"), level(:left, "+")]) == ["[~+n]", "[~[+n]]"]
 }
 
+test "a name for a layer that recurses at one end, or for nothing, is optional" {
+  grammar = "+: E -> E+T; E -> T; r: T -> rV; T -> n; V -> E; V ->"
+  levels = [level(:right, "r"), level(:left, "+")]
+  expect groupings(grammar, "r+n", levels) == ["[r+n]"]
+  expect groupings(grammar, "rn+n", levels) == ["[r[n+n]]"]
+}
+
 test "and a list that recurses at both ends is an expression" {
   grammar = "p: E -> pA; +: E -> E+E; E -> n; A ->; A -> E; A -> A,A"
   expect groupings(grammar, "p+n", [level(:right, "p"), level(:left, "+")]).is_empty()

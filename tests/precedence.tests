@@ -40,6 +40,19 @@ test "an operator that isn't listed stays ambiguous" {
   expect groupings(operators, "n+n*n", [level(:left, "+")]) == ["[[n+n]*n]", "[n+[n*n]]"]
 }
 
+test "precedence applied twice keeps just the trees that both sets of levels allow" {
+  input = "n+n*n+n"
+  forest = forest_of("+: E -> E+E; *: E -> E*E; E -> n", input)
+  expect "{forest.count()}" == "5"
+
+  once = try forest.filter_by_precedence([level(:left, "+")])
+  expect once.trees().map(tree => grouping(tree, input)).sorted()
+    == ["[[[n+n]*n]+n]", "[[n+[n*n]]+n]", "[[n+n]*[n+n]]", "[n+[n*[n+n]]]"]
+
+  twice = try once.filter_by_precedence([level(:left, "+"), level(:left, "*")])
+  expect grouping(try twice.only_tree(), input) == "[[n+[n*n]]+n]"
+}
+
 test "precedence is seen through rules that only rename" {
   grammar = "E -> S; E -> P; E -> n; +: S -> E+E; *: P -> E*E"
   expect groupings(grammar, "n+n*n+n", [level(:left, "+"), level(:left, "*")]) == ["[[n+[n*n]]+n]"]
@@ -96,6 +109,13 @@ test "nor do they if the innermost layer has an operator that leads back to the 
 test "a layer with an infix rule of its own isn't a name for the next layer" {
   grammar = "+: E -> E+T; E -> T; *: T -> T*F; T -> F; ~: F -> ~E; F -> n"
   expect groupings(grammar, "~n*n", [level(:left, "*"), level(:right, "~")]).size == 2
+}
+
+test "in a layered grammar, levels can reject a sentence's only reading" {
+  grammar = "+: E -> E+T; E -> T; E -> E!; *: T -> T*F; T -> F; ~: F -> ~E; F -> n"
+  expect groupings(grammar, "~n!*n", []) == ["[[~[n!]]*n]"]
+  expect groupings(grammar, "~n!*n", [level(:right, "~"), level(:left, "*")]).is_empty()
+  expect groupings(grammar, "~n!*n", [level(:left, "*"), level(:right, "~")]) == ["[[~[n!]]*n]"]
 }
 
 test "an operator is no rival for an operand that could never hold it" {
@@ -285,6 +305,22 @@ test "a label is accepted on a rule whose operands don't lead back" {
   grammar = "<: C -> S<S; C -> S; +: S -> S+S; S -> n"
   levels = [level(:neither, "<"), level(:left, "+")]
   expect groupings(grammar, "n<n+n+n", levels) == ["[n<[[n+n]+n]]"]
+}
+
+test "labels on a left-factored tail are accepted, and leave both readings" {
+  grammar = "E -> ET; E -> n; +: T -> +E; *: T -> *E"
+  expect groupings(grammar, "n+n*n", [level(:left, "+"), level(:left, "*")])
+    == ["[[n[+n]][*n]]", "[n[+[n[*n]]]]"]
+}
+
+test "a label on a sign that has an optional word is accepted, and leaves both readings" {
+  grammar = "E -> EOE; E -> n; l: O -> Nl; N ->; N -> ~"
+  expect groupings(grammar, "nlnln", [level(:left, "l")]) == ["[[nln]ln]", "[nl[nln]]"]
+}
+
+test "a label is accepted on a rule that's never reached" {
+  grammar = "+: E -> E+E; E -> n; *: U -> E*E"
+  expect groupings(grammar, "n+n+n", [level(:left, "+"), level(:left, "*")]) == ["[[n+n]+n]"]
 }
 
 // The model is a shunting-yard parser, which settles its conflicts as yacc does.
