@@ -48,12 +48,6 @@ fn End.is_operand(self, kinds: [Kind], rule: Rule, core: Core, at: Size) -> Bool
   }
 }
 
-fn End.recursive_positions(self, rule: Rule, core: Core) -> List<Size> {
-  List
-    .filled_by(rule.body.size, at => Size(at))
-    .filter(at => @recursive_symbol(rule, core, at) is not none)
-}
-
 // What's needed to find a grammar's expressions. `unit_rules` has an edge for each rule that's
 // written with one symbol. An atom is a rule such as `E -> n`, with no symbol that leads back.
 type Survey {
@@ -82,10 +76,6 @@ fn Survey.new(used: Used, rough: Outline, can_be_empty: [Bool]) -> Survey {
   right = renames.descendants(rough.last.heads_with_operands())
   is_candidate = List.filled_by(matters.size, head => matters[head] and left[head] and right[head])
   Survey { used, rough, unit_rules, can_be_empty, has_atom, can_be_atom, is_candidate }
-}
-
-fn Outline.recursive_positions(self, rule: Rule, core: Core) -> List<Size> {
-  @first.recursive_positions(rule, core) + @last.recursive_positions(rule, core)
 }
 
 // If E can be empty, the rough outline takes `Left -> E Notes` for a name of Notes too. So the

@@ -6,38 +6,21 @@
 //
 // A rule with optional symbols at its ends stands for several operators. Each phrase is judged as
 // the one that's left when those that cover no tokens are struck out.
+//
+// This file judges phrases. Before that, levels.stet checks the levels, and the grammar is
+// analyzed: outline.stet finds the operands, optional.stet the optional symbols, and layers.stet
+// the operators that compete for each operand. `forms_of` collects their answers for each rule.
 
+part layers
+part levels
 part optional
+part outline
 part proofs/precedence
 
 import graph { Components, Graph }
 import ./tables { Rule, Symbol, Tables, start_symbol }
 
-// With `neither`, two operators of the level can't be chained, as in `a < b < c`.
-pub type Associativity = left | right | neither
-
-// The labels of rules that bind equally tightly.
-pub data Level { associativity: Associativity, labels: List<Text> }
-
-pub type BadLevels = unknown_label(Text) | ranked_twice(Text) | no_operands(Text)
-
-BadLevels is Shown {
-  fn text(self) -> Text {
-    match self {
-      :unknown_label(label) => "no rule has the label \"{label}\""
-      :ranked_twice(label) => "the label \"{label}\" is ranked twice"
-      :no_operands(label) => {
-        "the label \"{label}\" is on no rule with an operand, "
-          + "so label the rule that has the operands"
-      }
-    }
-  }
-}
-
-data Rank { level: Size, associativity: Associativity }
-
-// A rule's first symbol is an operand if it can itself begin with the rule's head, and its last is
-// one if it can end with it. Only there can another operator compete for the same tokens.
+// A rule as it's used in one phrase. It has an operand at each end whose symbol leads back.
 internal type Operator { rank: Rank?, head: u32, left: Operand?, right: Operand? }
 
 // A neighbor only competes for an operand if the grammar would let its whole phrase be there
@@ -80,199 +63,6 @@ internal fn forms_of(grammar: Tables, levels: [Level]) -> List<Forms> fails BadL
 
     Forms { rank, head: rule.head, is_in_layer: is_layer[rule.head], core, roles }
   })
-}
-
-// Fails for the first label that's bad, even if what's bad is that it's listed again later.
-fn ranks_of(grammar: Tables, levels: [Level]) -> Map<Text, Rank> fails BadLevels {
-  var has_operands = Map<Text, Bool>(), times_listed = Map<Text, Int>()
-  for rule in grammar.rules {
-    edit found = has_operands.get_or_insert(rule.label, false)
-    found = found or can_have_operands(rule)
-  }
-
-  for level in levels {
-    for label in level.labels { times_listed.increment(label) }
-  }
-
-  var ranks = Map<Text, Rank>()
-  for number, level in levels {
-    for label in level.labels {
-      can_be_ranked = has_operands.get(label) else fail :unknown_label(label)
-      if not can_be_ranked { fail :no_operands(label) }
-      if times_listed[label] > 1 { fail :ranked_twice(label) }
-      ranks[label] = Rank { level: number, associativity: level.associativity }
-    }
-  }
-
-  ranks
-}
-
-// It goes by the rule's shape, and not by whether its ends lead back, so that levels can rank an
-// operator such as `Comparison -> Sum < Sum` that the grammar has already settled.
-fn can_have_operands(rule: Rule) -> Bool {
-  rule.body is [first, .., last] and (first is :nonterminal(_) or last is :nonterminal(_))
-}
-
-// For each end of a rule, the position of the outermost symbol that isn't looked past when it's
-// empty. If there's none, `first` is past the rule's end, or `last` is before its start.
-data Core { first: Int, last: Int }
-
-type Side = first | last
-
-fn Core.new(rule: Rule, is_looked_past: fn(Side, Size) -> Bool) -> Core {
-  var first = 0, last = rule.body.size - 1
-  while first < rule.body.size and is_looked_past(:first, first) { first += 1 }
-  while last >= 0 and is_looked_past(:last, last) { last -= 1 }
-  Core { first, last }
-}
-
-fn Core.can_be_at(self, side: Side, at: Int) -> Bool {
-  if side == :first { at <= @first } else { at >= @last }
-}
-
-// Says whether the symbol at this position can be all that's left of its rule.
-fn Core.can_be_alone(self, at: Int) -> Bool { @last <= at <= @first }
-
-// `by_head` has the numbers of each nonterminal's rules, apart from those that no sentence can use,
-// because they can never be finished or the start symbol never reaches them.
-type Used { rules: [Rule], by_head: List<List<u32>> }
-
-fn Used.new(grammar: Tables) -> Used {
-  by_head = grammar.nonterminals.map(head => head.first_slots.map(slot => grammar.slots[slot].rule))
-  var used = Used { rules: grammar.rules, by_head }
-
-  // allow(slow-guard): the list that's checked has one item
-  is_reached = used.graph((_, _) => true).reached([start_symbol])
-  for head, edit numbers in used.by_head {
-    if not is_reached[head] { numbers.clear() }
-  }
-
-  used
-}
-
-// Has an edge from each rule's head to the nonterminals that are picked, by their rule's number and
-// their position in it.
-fn Used.graph(self, pick: fn(u32, Int) -> Bool) -> Graph {
-  Graph.of(@by_head, (edit edges, numbers) => {
-    for number in numbers {
-      for at, symbol in @rules[number].body {
-        if pick(number, at) and symbol is :nonterminal(target) { edges.add(target) }
-      }
-    }
-  })
-}
-
-// Says of each nonterminal whether one of its rules passes the test, which gets its number too.
-fn Used.has_rule(self, passes: fn(u32, Rule) -> Bool) -> List<Bool> {
-  @by_head.map(numbers => numbers.any(number => passes(number, @rules[number])))
-}
-
-// Returns the numbers of these heads' rules.
-fn Used.rules_of(self, heads: [Bool]) -> List<u32> {
-  var found = List<u32>()
-  for head, numbers in @by_head {
-    if heads[head] { found.extend(numbers) }
-  }
-
-  found
-}
-
-// What leads to what in a grammar, given a core for each of its rules. `ends` has the steps of both
-// `first` and `last`.
-type Outline { cores: List<Core>, first: End, last: End, ends: Graph, layers: Layers }
-
-fn Outline.new(used: Used, take cores: List<Core>) -> Outline {
-  (first, last) = (End.new(used, cores, :first), End.new(used, cores, :last))
-  ends = used.graph((number, at) => Side.all.any(side => cores[number].can_be_at(side, at)))
-  layers = Layers.new(
-    used.graph((number, at) => cores[number].can_be_alone(at)),
-    ends.ancestors(first.heads_with_operands()),
-    ends.ancestors(last.heads_with_operands()),
-  )
-
-  Outline { cores, first, last, ends, layers }
-}
-
-// Says which nonterminals each one can have at one of its ends.
-type End { side: Side, steps: Graph, components: Components }
-
-fn End.new(used: Used, cores: [Core], side: Side) -> End {
-  steps = used.graph((number, at) => cores[number].can_be_at(side, at))
-  End { side, components: steps.strongly_connected_components(), steps }
-}
-
-// Returns the symbol at this position, if it can be at this end and leads back to the rule's head.
-fn End.recursive_symbol(self, rule: Rule, core: Core, at: Size) -> u32? {
-  if not core.can_be_at(@side, at) { return none }
-  :nonterminal(number) = rule.body[at] else return none
-  if @components.labels[number] == @components.labels[rule.head] { number } else { none }
-}
-
-// Says of each nonterminal whether one of its rules has an operand at this end.
-fn End.heads_with_operands(self) -> List<Bool> {
-  List.filled_by(@steps.node_count, head => @steps.is_on_cycle(@components, head))
-}
-
-// Rules that only rename, or do when the rest is empty, link nonterminals into a family. After
-// `Sum -> Term`, a Term can stand for a Sum, but not the other way round.
-//
-// Sharing a name for identifiers says nothing about two heads. So a symbol with no operator at its
-// ends links nothing, just as a terminal wouldn't. `close_family` isn't linked by a dotted name
-// either, or by any symbol whose operators all face one way, and so have nothing to settle.
-type Layers { renames: Graph, family: List<u32>, close_family: List<u32> }
-
-// The flags say which nonterminals can have an operator with a left operand at one of their ends,
-// and which can have one with a right operand.
-fn Layers.new(take renames: Graph, has_left: [Bool], has_right: [Bool]) -> Layers {
-  Layers {
-    family: linked_by(renames, symbol => has_left[symbol] or has_right[symbol]),
-    close_family: linked_by(renames, symbol => has_left[symbol] and has_right[symbol]),
-    renames,
-  }
-}
-
-fn linked_by(renames: Graph, is_link: fn(Size) -> Bool) -> List<u32> {
-  renames.filter_edges((_, edge) => is_link(edge.target)).connected_components().labels
-}
-
-fn Layers.is_in_family(self, symbol: Symbol, head: u32) -> Bool {
-  symbol is :nonterminal(number) and @family[number] == @family[head]
-}
-
-// Says whether the symbol can be a phrase of this head, and nothing more.
-fn Layers.can_be(self, symbol: Symbol, head: u32) -> Bool {
-  :nonterminal(number) = symbol else return false
-  if number == head { return true }
-
-  // allow(slow-guard): the list that's checked has one item
-  @is_in_family(symbol, head) and @renames.reached([number])[head]
-}
-
-// A layer has a rule such as `Sum -> Sum + Term`, with itself at one end and one of its family at
-// the other. Any other nonterminal is just a name for what it's renamed to.
-fn Layers.makes_a_layer(self, rule: Rule, core: Core) -> Bool {
-  for last, right in rule.body {
-    if not (core.can_be_at(:last, last) and @is_in_family(right, rule.head)) { continue }
-    for first, left in rule.body[..last] {
-      if not (core.can_be_at(:first, first) and @is_in_family(left, rule.head)) { continue }
-      if @can_be(left, rule.head) or @can_be(right, rule.head) { return true }
-    }
-  }
-
-  false
-}
-
-// A rival could be at the operand's end that faces its operator, and isn't of a looser layer. A
-// head from another family may be one part of an operator that has several rules, so it counts.
-fn Layers.operand(self, symbol: u32, facing: End, rank: Rank?) -> Operand {
-  // An operator with no rank never asks who its rivals are.
-  if rank is none { return Operand { rivals: Frozen.of(Set<u32>()) } }
-
-  // allow(slow-guard): the list that's checked has one item
-  (at_end, can_stand_for) = (facing.steps.reachable([symbol]), @renames.reached([symbol]))
-  rivals =
-    at_end.filter(head => can_stand_for[head] or @close_family[head] != @close_family[symbol])
-  Operand { rivals: Frozen.of(Set.of(rivals)) }
 }
 
 // Returns the operator that's left when just the symbols from `first` to `last` are there.
