@@ -54,7 +54,7 @@ fn Layers.makes_a_layer(self, rule: Rule, core: Core) -> Bool {
 
 // A rival could be at the operand's end that faces its operator, and isn't of a looser layer. A
 // head from another family may be one part of an operator that has several rules, so it counts.
-fn Layers.operand(self, symbol: u32, facing: End, rank: Rank?) -> Operand {
+fn Layers.operand(self, symbol: u32, facing: Reach, rank: Rank?) -> Operand {
   // An operator with no rank never asks who its rivals are.
   if rank is none { return Operand { rivals: Frozen.of(Set<u32>()) } }
 

@@ -15,10 +15,9 @@ fn Outline.without_optional_symbols(grammar: Tables, used: Used) -> Outline {
   kinds = Survey.new(used, rough, can_be_empty).kinds()
   cores = List.filled_by(grammar.rules.size, number => {
     rule = grammar.rules[number]
-    Core.new(rule, (side, at) => {
-      end = if side == :first { rough.first } else { rough.last }
+    Core.new(rule, (end, at) => {
       is_among(rule.body[at], can_be_empty)
-        and not end.is_operand(kinds, rule, smallest[number], at)
+        and not rough.reach(end).is_operand(kinds, rule, smallest[number], at)
     })
   })
 
@@ -34,7 +33,7 @@ fn is_among(symbol: Symbol, nonterminals: [Bool]) -> Bool {
 type Kind = expression | holder | optional
 
 // Says whether a symbol that can be empty is an operand at this end.
-fn End.is_operand(self, kinds: [Kind], rule: Rule, core: Core, at: Size) -> Bool {
+fn Reach.is_operand(self, kinds: [Kind], rule: Rule, core: Core, at: Size) -> Bool {
   symbol = @recursive_symbol(rule, core, at) else return false
   match kinds[symbol] {
     :expression => true
@@ -43,7 +42,7 @@ fn End.is_operand(self, kinds: [Kind], rule: Rule, core: Core, at: Size) -> Bool
     // A list of expressions has the shape of a layer, and mustn't hide an operand behind it.
     :holder => {
       found = @recursive_positions(rule, core)
-      at == if @side == :first { found.last() } else { found.first() }
+      at == if @end == :first { found.last() } else { found.first() }
     }
   }
 }
@@ -106,7 +105,7 @@ fn Survey.kinds_by(self, passes: fn(Size) -> Bool) -> List<Kind> {
   can_be_missing = List.filled_by(count, head => @can_be_empty[head] and not can_be_more[head])
 
   has_empty_rule = @used.has_rule((_, rule) => rule.body.is_empty())
-  components = @rough.ends.strongly_connected_components()
+  components = @rough.either_end.strongly_connected_components()
   holdings = @rough.layers.renames.filter_edges((head, edge) => {
     not has_empty_rule[head] and components.labels[head] == components.labels[edge.target]
   })
@@ -139,14 +138,14 @@ fn Survey.is_expression(self, symbol: Size, renames: Graph) -> Bool {
   // Its operators can be in its layers, or in heads of their own as in `E -> Sum`. But a list can
   // be just one E, and E's operators aren't the list's, so the search stops at what can be an atom.
   itself = @only(symbol)
-  (names, forms) = (renames.ancestors(itself), renames.descendants(itself))
+  (names, variants) = (renames.ancestors(itself), renames.descendants(itself))
 
   // allow(slow-guard): the list that's checked has one item
-  heads = @rough.ends.reached_along([symbol], (_, head) => {
-    names[head] or (forms[head] and not @can_be_atom[head])
+  heads = @rough.either_end.reached_along([symbol], (_, head) => {
+    names[head] or (variants[head] and not @can_be_atom[head])
   })
 
-  @has_both_operands(heads, names) or (@has_atom[symbol] and @has_infix_rule(forms, names))
+  @has_both_operands(heads, names) or (@has_atom[symbol] and @has_infix_rule(variants, names))
 }
 
 fn Survey.only(self, symbol: Size) -> List<Bool> {
@@ -156,7 +155,7 @@ fn Survey.only(self, symbol: Size) -> List<Bool> {
 // Says whether these heads' rules have one of the names as a left operand, and one as a right.
 fn Survey.has_both_operands(self, heads: [Bool], names: [Bool]) -> Bool {
   rules = @used.rules_of(heads)
-  Side.all.all(side => rules.any(number => @operand(number, side, names) is not none))
+  End.all.all(end => rules.any(number => @operand(number, end, names) is not none))
 }
 
 // Says whether a single rule has both.
@@ -168,12 +167,12 @@ fn Survey.has_infix_rule(self, heads: [Bool], names: [Bool]) -> Bool {
   })
 }
 
-// Returns the outermost position where one of the names can be this side's operand.
-fn Survey.operand(self, number: u32, side: Side, names: [Bool]) -> Int? {
+// Returns the outermost position where one of the names can be the operand at this end.
+fn Survey.operand(self, number: u32, end: End, names: [Bool]) -> Int? {
   (body, core) = (@used.rules[number].body, @rough.cores[number])
   for depth in 0..body.size - 1 {
-    at = if side == :first { depth } else { body.size - 1 - depth }
-    if not core.can_be_at(side, at) { break }
+    at = if end == :first { depth } else { body.size - 1 - depth }
+    if not core.can_be_at(end, at) { break }
     if body[at] is :nonterminal(symbol) and names[symbol] { return at }
   }
 

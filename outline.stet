@@ -6,22 +6,29 @@
 
 part of precedence
 
-// What leads to what in a grammar, given a core for each of its rules. `ends` has the steps of both
-// `first` and `last`.
-type Outline { cores: List<Core>, first: End, last: End, ends: Graph, layers: Layers }
+type End = first | last
+
+// What leads to what in a grammar, given a core for each of its rules. `either_end` has the steps
+// of both `first` and `last`.
+type Outline { cores: List<Core>, first: Reach, last: Reach, either_end: Graph, layers: Layers }
 
 fn Outline.new(used: Used, take cores: List<Core>) -> Outline {
-  (first, last) = (End.new(used, cores, :first), End.new(used, cores, :last))
-  ends = used.graph((number, at) => Side.all.any(side => cores[number].can_be_at(side, at)))
+  (first, last) = (Reach.new(used, cores, :first), Reach.new(used, cores, :last))
+  either_end = used.graph((number, at) => End.all.any(end => cores[number].can_be_at(end, at)))
   layers = Layers.new(
     used.graph((number, at) => cores[number].can_be_alone(at)),
-    ends.ancestors(first.heads_with_operands()),
-    ends.ancestors(last.heads_with_operands()),
+    either_end.ancestors(first.heads_with_operands()),
+    either_end.ancestors(last.heads_with_operands()),
   )
 
-  Outline { cores, first, last, ends, layers }
+  Outline { cores, first, last, either_end, layers }
 }
 
+fn Outline.reach(self, end: End) -> read Reach {
+  if end == :first { @first } else { @last }
+}
+
+// Returns the positions of the symbols that lead back at either end.
 fn Outline.recursive_positions(self, rule: Rule, core: Core) -> List<Size> {
   @first.recursive_positions(rule, core) + @last.recursive_positions(rule, core)
 }
@@ -30,17 +37,15 @@ fn Outline.recursive_positions(self, rule: Rule, core: Core) -> List<Size> {
 // empty. If there's none, `first` is past the rule's end, or `last` is before its start.
 data Core { first: Int, last: Int }
 
-type Side = first | last
-
-fn Core.new(rule: Rule, is_looked_past: fn(Side, Size) -> Bool) -> Core {
+fn Core.new(rule: Rule, is_looked_past: fn(End, Size) -> Bool) -> Core {
   var first = 0, last = rule.body.size - 1
   while first < rule.body.size and is_looked_past(:first, first) { first += 1 }
   while last >= 0 and is_looked_past(:last, last) { last -= 1 }
   Core { first, last }
 }
 
-fn Core.can_be_at(self, side: Side, at: Int) -> Bool {
-  if side == :first { at <= @first } else { at >= @last }
+fn Core.can_be_at(self, end: End, at: Int) -> Bool {
+  if end == :first { at <= @first } else { at >= @last }
 }
 
 // Says whether the symbol at this position can be all that's left of its rule.
@@ -90,28 +95,29 @@ fn Used.rules_of(self, heads: [Bool]) -> List<u32> {
   found
 }
 
-// Says which nonterminals each one can have at one of its ends.
-type End { side: Side, steps: Graph, components: Components }
+// Says which nonterminals each one can have at one of its ends. A step goes from a rule's head to
+// a symbol that can be at that end of the rule.
+type Reach { end: End, steps: Graph, components: Components }
 
-fn End.new(used: Used, cores: [Core], side: Side) -> End {
-  steps = used.graph((number, at) => cores[number].can_be_at(side, at))
-  End { side, components: steps.strongly_connected_components(), steps }
+fn Reach.new(used: Used, cores: [Core], end: End) -> Reach {
+  steps = used.graph((number, at) => cores[number].can_be_at(end, at))
+  Reach { end, components: steps.strongly_connected_components(), steps }
 }
 
 // Returns the symbol at this position, if it can be at this end and leads back to the rule's head.
-fn End.recursive_symbol(self, rule: Rule, core: Core, at: Size) -> u32? {
-  if not core.can_be_at(@side, at) { return none }
+fn Reach.recursive_symbol(self, rule: Rule, core: Core, at: Size) -> u32? {
+  if not core.can_be_at(@end, at) { return none }
   :nonterminal(number) = rule.body[at] else return none
   if @components.labels[number] == @components.labels[rule.head] { number } else { none }
 }
 
-fn End.recursive_positions(self, rule: Rule, core: Core) -> List<Size> {
+fn Reach.recursive_positions(self, rule: Rule, core: Core) -> List<Size> {
   List
     .filled_by(rule.body.size, at => Size(at))
     .filter(at => @recursive_symbol(rule, core, at) is not none)
 }
 
 // Says of each nonterminal whether one of its rules has an operand at this end.
-fn End.heads_with_operands(self) -> List<Bool> {
+fn Reach.heads_with_operands(self) -> List<Bool> {
   List.filled_by(@steps.node_count, head => @steps.is_on_cycle(@components, head))
 }

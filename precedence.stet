@@ -33,8 +33,8 @@ internal type Neighbors { left: Neighbor?, right: Neighbor? }
 
 fn Neighbors.new() -> Neighbors { Neighbors { left: none, right: none } }
 
-// Where a child stands among its operator's symbols.
-internal data Place { is_first: Bool, is_last: Bool }
+// Which of its operator's ends a child is at. That can be both, or neither.
+internal data AtEnds { is_first: Bool, is_last: Bool }
 
 // The operators that one rule stands for. It has a role for each of the rule's symbols.
 internal type Forms { rank: Rank?, head: u32, is_in_layer: Bool, core: Core, roles: List<Role> }
@@ -42,7 +42,7 @@ internal type Forms { rank: Rank?, head: u32, is_in_layer: Bool, core: Core, rol
 // The operand that one of a rule's symbols is when it comes first, and when it comes last.
 data Role { left: Operand?, right: Operand? }
 
-// Returns the forms of each of the grammar's rules. Later levels bind more tightly.
+// Returns the forms of each of the grammar's rules.
 internal fn forms_of(grammar: Tables, levels: [Level]) -> List<Forms> fails BadLevels {
   ranks = ranks_of(grammar, levels)
   used = Used.new(grammar)
@@ -65,10 +65,12 @@ internal fn forms_of(grammar: Tables, levels: [Level]) -> List<Forms> fails BadL
   })
 }
 
-// Returns the operator that's left when just the symbols from `first` to `last` are there.
-fn Forms.written_out(self, first: Size, last: Size) -> Operator {
-  (left, right) = (@roles[first].left, @roles[last].right)
-  if first < last { return Operator { rank: @rank, head: @head, left, right } }
+// Returns the operator that's left when just the symbols from `first` to `last` are there. If
+// `first` is none, it's before `last` but isn't known yet, and nor is the left operand.
+fn Forms.written_out(self, first: Size?, last: Size) -> Operator {
+  left = if first is some(at) { @roles[at].left } else { none }
+  right = @roles[last].right
+  if first != last { return Operator { rank: @rank, head: @head, left, right } }
 
   // A rule of one symbol only renames it, and has no operator to rank.
   if @is_in_layer { return Operator { rank: none, head: @head, left, right } }
@@ -86,27 +88,45 @@ internal fn Context.new() -> Context { Context { neighbors: Neighbors.new(), las
 // One of a phrase's children. `is_at_start` says that those before it cover no tokens.
 internal data Child { position: Size, is_empty: Bool, is_at_start: Bool }
 
-internal fn Forms.has_optional_end(self) -> Bool { @core.first > 0 or @core.last < @roles.size - 1 }
+fn Forms.has_optional_start(self) -> Bool { @core.first > 0 }
+
+// Says whether the rule has an optional symbol at either end.
+internal fn Forms.has_optional_end(self) -> Bool {
+  @has_optional_start() or @core.last < @roles.size - 1
+}
 
 // Returns the contexts of the symbols before this child and of the child itself, or none if the
 // phrase turns out not to fit between its neighbors.
 internal fn Forms.judge(self, child: Child, context: Context) -> (Context, Context)? {
-  Context { neighbors, last: found } = context
-  stops_first = child.position == @core.first and child.is_at_start
-  stops_last = child.position == @core.last and found is none
-  if child.is_empty and not (stops_first or stops_last) { return (context, Context.new()) }
+  if @is_struck_out(child, context) { return (context, Context.new()) }
 
-  is_first = child.is_at_start and @core.can_be_at(:first, child.position)
-  place = Place { is_first, is_last: found is none }
-  last = found else u32(child.position)
-  operator = @written_out(if is_first { child.position } else { 0 }, last)
+  neighbors = context.neighbors
+  (first, last) = (@first_position(child), context.last else u32(child.position))
+  at_ends = AtEnds { is_first: first == child.position, is_last: context.last is none }
+  operator = @written_out(first, last)
 
-  // It's judged as soon as both ends are known. Until then, its left end makes no difference here.
-  is_known = if @core.first > 0 { place.is_first } else { place.is_last }
-  if is_known and not operator.fits(neighbors) { return none }
+  // A phrase is judged once, as soon as both of its ends are known. Its left end isn't needed any
+  // sooner, since only the first child's neighbors depend on it.
+  is_judged_here = if @has_optional_start() { at_ends.is_first } else { at_ends.is_last }
+  if is_judged_here and not operator.fits(neighbors) { return none }
 
-  inner = Context { neighbors: operator.neighbors_of(place, neighbors), last: none }
+  inner = Context { neighbors: operator.neighbors_of(at_ends, neighbors), last: none }
   (Context { neighbors, last }, inner)
+}
+
+// Returns the position of the phrase's first symbol that isn't struck out, given a child that
+// isn't. If the rule begins with an optional symbol, that's only known once it's this child.
+fn Forms.first_position(self, child: Child) -> Size? {
+  if not @has_optional_start() { return 0 }
+  if child.is_at_start and @core.can_be_at(:first, child.position) { child.position } else { none }
+}
+
+// A child that covers no tokens is struck out, unless it's a missing operand, as Value is in
+// `E -> return Value`. Such a child is at one end of the core, with nothing left outside it.
+fn Forms.is_struck_out(self, child: Child, context: Context) -> Bool {
+  is_left_operand = child.position == @core.first and child.is_at_start
+  is_right_operand = child.position == @core.last and context.last is none
+  child.is_empty and not (is_left_operand or is_right_operand)
 }
 
 // Says whether this operator wins its operands from the neighbors that compete for them.
@@ -129,7 +149,7 @@ fn winner(left: Rank, right: Rank) -> Associativity {
 }
 
 // Returns the neighbors of one of this operator's children, given its own.
-fn Operator.neighbors_of(self, child: Place, own: Neighbors) -> Neighbors {
+fn Operator.neighbors_of(self, child: AtEnds, own: Neighbors) -> Neighbors {
   itself = @rank.map(rank => Neighbor { rank, head: @head })
   var neighbors = Neighbors.new()
   if child.is_first and @left is not none {
@@ -147,7 +167,7 @@ fn Operator.neighbors_of(self, child: Place, own: Neighbors) -> Neighbors {
 
 // Of the two ways to group `a x b y c`, the tighter operator's is kept. Between equals it's the one
 // that their associativity names. So both are never kept, and both are lost only under `neither`.
-pub proof fn one_grouping_is_kept(x: Operator, y: Operator, first: Place, last: Place) {
+pub proof fn one_grouping_is_kept(x: Operator, y: Operator, first: AtEnds, last: AtEnds) {
   require x.can_hold(y), y.can_hold(x)
   require first.is_first, not first.is_last, not last.is_first, last.is_last
 

@@ -11,13 +11,13 @@ spec fn Grouping.operators(self) -> [Rank] {
   left.operators() + [rank] + right.operators()
 }
 
-// Whether the filter keeps it. `first` and `last` are the places of an operator's two operands.
+// Whether the filter keeps it. `first` and `last` say where an operator's two operands are.
 spec fn Grouping.is_kept(
   self,
   pattern: Operator,
   neighbors: Neighbors,
-  first: Place,
-  last: Place,
+  first: AtEnds,
+  last: AtEnds,
 ) -> Bool {
   :infix(left, rank, right) = self else return true
   operator = Operator { ..pattern, rank }
@@ -58,8 +58,8 @@ pub proof fn proper_groupings_are_kept(
   grouping: Grouping,
   pattern: Operator,
   levels: [Associativity],
-  first: Place,
-  last: Place,
+  first: AtEnds,
+  last: AtEnds,
 ) {
   require grouping.is_ranked_by(levels), pattern.can_hold(pattern)
   require first.is_first, not first.is_last, not last.is_first, last.is_last
@@ -74,8 +74,8 @@ proof fn kept_between(
   pattern: Operator,
   neighbors: Neighbors,
   levels: [Associativity],
-  first: Place,
-  last: Place,
+  first: AtEnds,
+  last: AtEnds,
 ) {
   require grouping.is_ranked_by(levels), pattern.can_hold(pattern)
   require first.is_first, not first.is_last, not last.is_first, last.is_last
