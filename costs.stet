@@ -38,46 +38,11 @@ fn Forest.cheapest_at(self, take prices: Prices) -> Cheapest {
   }
 
   costs = Costs.new(@layout, prices)
-  var builder = Builder.new(@root())
-  while builder.next_key() is some(id) {
-    invariant builder.root() == @root(), builder.ways.size == 0
-    invariant every row in builder.rows {
-      is_copied_row(@layout, row, same_node) and is_cheapest_row(costs, row)
-    }
-
-    costs.add_cheapest_alternatives(id, edit builder)
-    node = @node(id)
-    spec row = Row { key: id, node, ways: builder.ways }
-    prove is_copied_row(@layout, row, same_node) and is_cheapest_row(costs, row)
-    builder.end_node(node)
-  }
+  kept = @layout.select((id, alternative) => costs.excess(id, alternative).is_zero())
 
   // Every node keeps its cheapest tree, so unlike other filters this leaves no dead ends.
-  spec rows = builder.rows
-  kept = builder.finish()
-  proof rows_make_a_copy(@layout, rows, kept, same_node)
-  proof just_the_cheapest_are_kept(costs, rows, kept)
-  Cheapest { cost: costs.least_of(@root()), forest: Forest.new(@tables, kept) }
-}
-
-fn Costs.add_cheapest_alternatives(self, id: NodeId, edit builder: Builder<NodeId>) {
-  proved require builder.ways.size == 0
-  claim builder.is_at_same_node(old builder)
-  claim are_cheapest_ones(self, Int(id), originals(builder.ways, same_node), @layout.row(Int(id)))
-
-  for done, alternative in @layout.alternatives(id) {
-    spec chosen = originals(builder.ways, same_node)
-
-    // Of the alternatives so far, just the cheapest have been added.
-    invariant are_cheapest_ones(self, Int(id), chosen, @layout.row(Int(id))[..done])
-
-    proof judges_one_more(self, Int(id), done, chosen)
-    if @excess(id, alternative).is_zero() {
-      spec longer = chosen + [alternative]
-      builder.add(alternative.rule, alternative.prefix, alternative.last)
-      prove originals(builder.ways, same_node) == longer
-    }
-  }
+  proof just_the_cheapest_are_kept(costs, kept.layout, kept.origins)
+  Cheapest { cost: costs.least_of(@root()), forest: Forest.new(@tables, take kept.layout) }
 }
 
 // A phrase, and the cost of the cheapest whole tree that uses it.

@@ -152,53 +152,12 @@ fn Layout.without_dead_ends(self) -> Layout? {
   finishing = @finishing_alternatives()
   if finishing[NodeId(0)] is none { return none }
 
-  var builder = Builder.new(NodeId(0))
-  while builder.next_key() is some(id) {
-    invariant builder.root() == NodeId(0), builder.ways.size == 0
-    invariant every row in builder.rows {
-      is_copied_row(self, row, same_node) and is_pruned_row(self, row)
-    }
+  kept = @select((_, alternative) => {
+    @has_tree(alternative.prefix, finishing) and @has_tree(alternative.last, finishing)
+  })
 
-    @add_live_alternatives(id, finishing, edit builder)
-    node = @nodes[id]
-    spec row = Row { key: id, node, ways: builder.ways }
-    prove is_copied_row(self, row, same_node) and is_pruned_row(self, row)
-    builder.end_node(node)
-  }
-
-  spec rows = builder.rows
-  kept = builder.finish()
-  proof rows_make_a_copy(self, rows, kept, same_node)
-  proof pruning_loses_nothing(self, rows, kept)
-  kept
-}
-
-fn Layout.add_live_alternatives(
-  self,
-  id: NodeId,
-  finishing: SideTable<NodeId, Size?>,
-  edit builder: Builder<NodeId>,
-) {
-  proved require @is_well_formed(),
-    marks_what_is_alive(self, finishing.items),
-    builder.ways.size == 0
-  claim builder.is_at_same_node(old builder)
-  claim are_live_ones(self, originals(builder.ways, same_node), @row(Int(id)))
-
-  for done, alternative in @alternatives(id) {
-    spec chosen = originals(builder.ways, same_node)
-
-    // Of the alternatives so far, just those whose children have trees have been added.
-    invariant are_live_ones(self, chosen, @row(Int(id))[..done])
-
-    proof chooses_one_more(self, Int(id), done, chosen)
-    Alternative { rule, prefix, last } = alternative
-    if @has_tree(prefix, finishing) and @has_tree(last, finishing) {
-      spec longer = chosen + [alternative]
-      builder.add(rule, prefix, last)
-      prove originals(builder.ways, same_node) == longer
-    }
-  }
+  proof pruning_loses_nothing(self, kept.layout, kept.origins)
+  take kept.layout
 }
 
 fn Layout.has_tree(self, child: NodeId?, finishing: SideTable<NodeId, Size?>) -> Bool {

@@ -11,7 +11,9 @@ part layout
 part listing
 part meaning
 part ranking
+part selection
 part proofs/ambiguity
+part proofs/copies
 part proofs/costs
 part proofs/filters
 part proofs/forest

@@ -269,25 +269,6 @@ spec fn are_cheapest_ones(
   }
 }
 
-proof fn judges_one_more(costs: Costs, id: Int, done: Int, chosen: [Alternative]) {
-  spec row = costs.layout.row(id)
-
-  require 0 <= id < costs.layout.nodes.size, 0 <= done < row.size
-  require are_cheapest_ones(costs, id, chosen, row[..done])
-
-  spec longer = if costs.is_cheapest(id, row[done]) { chosen + [row[done]] } else { chosen }
-  claim are_cheapest_ones(costs, id, longer, row[..done + 1])
-}
-
-spec fn is_cheapest_row(costs: Costs, row: Row<NodeId>) -> Bool {
-  are_cheapest_ones(
-    costs,
-    Int(row.key),
-    originals(row.ways, same_node),
-    costs.layout.row(Int(row.key)),
-  )
-}
-
 spec fn is_cheapest_copy(costs: Costs, kept: Layout, origins: [NodeId]) -> Bool {
   is_copy(costs.layout, kept, origins) and every id, origin in origins {
     are_cheapest_ones(
@@ -303,16 +284,8 @@ spec fn Costs.is_cheapest_tree(self, id: Int, whole: Derivation) -> Bool {
   @layout.has(id, whole) and cost_at(@layout, @prices, id, whole) == least_at(@least, id)
 }
 
-proof fn just_the_cheapest_are_kept(costs: Costs, rows: [Row<NodeId>], kept: Layout) {
-  spec origins = rows.map(row => row.key)
-
-  require is_copy(costs.layout, kept, origins), kept.is_connected(), Int(origins[0]) == 0
-  require every id in 0..rows.size {
-    original_row(kept, origins, id) == originals(rows[id].ways, same_node)
-  }
-
-  require every row in rows { is_cheapest_row(costs, row) }
-
+proof fn just_the_cheapest_are_kept(costs: Costs, kept: Layout, origins: [NodeId]) {
+  require is_cheapest_copy(costs, kept, origins), kept.is_connected(), Int(origins[0]) == 0
   claim kept.is_forest(), kept.nodes[0] == costs.layout.nodes[0]
   claim every whole: Derivation {
     spec excess = cost_of(whole, costs.prices, kept.nodes[0].start) - least_at(costs.least, 0)
