@@ -38,7 +38,7 @@ fn Forest.cheapest_at(self, take prices: Prices) -> Cheapest {
   }
 
   costs = Costs.new(@layout, prices)
-  kept = @layout.select((id, alternative) => costs.excess(id, alternative).is_zero())
+  kept = @layout.select((id, alternative) => costs.extra_cost(id, alternative).is_zero())
 
   // Every node keeps its cheapest tree, so unlike other filters this leaves no dead ends.
   proof just_the_cheapest_are_kept(costs, kept.layout, kept.origins)
@@ -63,14 +63,14 @@ pub fn Forest.phrases_by_cost<E>(self, cost: fn(Phrase) -> Int fails E) -> List<
 }
 
 // This is Dijkstra's algorithm, from the root down. A node is settled at the cost of the cheapest
-// whole tree that goes through it, and taking one of its alternatives there adds that one's excess.
+// whole tree that goes through it, and taking an alternative there adds its extra cost.
 fn Costs.least_with_each_phrase(self) -> Map<tree.Use, Nat> {
   var found = Map<tree.Use, Nat>(), agenda = knuth.Agenda.new(@layout.nodes.size)
   agenda.offer(0, @least_of(NodeId(0)))
   while agenda.settle_next() is some(number) {
     id = NodeId(number)
     for alternative in @layout.alternatives(id) {
-      cost = knuth.known_cost(agenda.costs, number).add(@excess(id, alternative))
+      cost = knuth.known_cost(agenda.costs, number).add(@extra_cost(id, alternative))
       if @layout.premise(alternative.prefix) is some(child) { agenda.offer(child, cost) }
       if @layout.premise(alternative.last) is some(child) { agenda.offer(child, cost) }
 
@@ -134,7 +134,7 @@ fn Costs.new(layout: Layout, take prices: Prices) -> Costs {
 fn Costs.least_of(self, id: NodeId) -> read Nat { knuth.known_cost(@least, u32(id)) }
 
 // Returns how much dearer a node's cheapest tree gets if it has to begin with this alternative.
-fn Costs.excess(self, id: NodeId, alternative: Alternative) -> Nat {
+fn Costs.extra_cost(self, id: NodeId, alternative: Alternative) -> Nat {
   claim (result.value() == 0) == @is_cheapest(Int(id), alternative)
 
   clause = @layout.priced_clause(id, alternative, @layout.price(@prices, id, alternative))

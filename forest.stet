@@ -12,6 +12,7 @@ part listing
 part meaning
 part ranking
 part selection
+part variations
 part proofs/ambiguity
 part proofs/copies
 part proofs/costs

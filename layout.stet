@@ -18,8 +18,11 @@ fn Layout.alternatives(self, id: NodeId) -> [Alternative] {
   @packed[@offsets[Int(id)]..@offsets[Int(id) + 1]]
 }
 
-// Chooses an alternative for each node, so that following the choices never goes round a cycle. A
-// node gets none if it's a token or has no finite tree.
+// Returns where in `packed` a node's alternative is, given where it is among the node's own.
+fn Layout.position(self, id: NodeId, at: Size) -> Size { @offsets[Int(id)] + at }
+
+// Chooses the position of an alternative for each node, so that following the choices never goes
+// round a cycle. A node gets none if it's a token or has no finite tree.
 fn Layout.finishing_alternatives(self) -> SideTable<NodeId, Size?> {
   proved require @is_well_formed()
   claim marks_what_is_alive(self, result.items)

@@ -1,8 +1,9 @@
 // Lists a forest's trees from the cheapest up, and then from the smallest up.
 //
-// As in listing.stet, each tree is a variation of one other. Here a node's usual alternative begins
-// its best tree, so no variation is better than its base, and the search can go best first. Only
-// finitely many trees have any one size, so each next tree arrives even if a cycle is free.
+// Each tree is a variation of one other, as variations.stet explains. Here a node's usual
+// alternative begins its best tree, so no variation is better than its base, and the search can go
+// best first. Only finitely many trees have any one size, so each next tree arrives even if a cycle
+// is free.
 //
 // A tree may have as many variations as the forest has alternatives, so they aren't all queued.
 // Each waits until the one before it has been listed, and a tree adds three to the queue at most.
@@ -11,7 +12,8 @@ part of forest
 
 pub data RankedTree { tree: Tree, cost: Nat }
 
-// How much worse something is than the best. It can only have fewer phrases if it's dearer.
+// How much worse something is than the best: its extra cost, and then its extra phrases. It can
+// only have fewer phrases if it's dearer.
 data Excess { cost: Nat, phrases: Integer }
 
 fn Excess.zero() -> Excess { Excess { cost: Nat.zero(), phrases: Integer.from_int(0) } }
@@ -35,12 +37,10 @@ fn is_better(a: Candidate, b: Candidate) -> Bool { a.excess.is_below(b.excess) }
 
 // An iterator. Its memory is proportional to the forest's, plus a few numbers for each tree.
 pub type RankedTrees {
-  source: read Forest,
+  variations: Variations,
   costs: Costs,
   sizes: List<Nat?>,  // The fewest phrases in any of a node's cheapest trees.
-  usual: SideTable<NodeId, Size?>,
   detours: SideTable<NodeId, List<Detour>>,  // A node's are sorted once a listed tree reaches it.
-  variations: List<Variation> = [],
   listed: List<Excess> = [],
   candidates: Heap<Candidate> = Heap(),
 }
@@ -65,18 +65,17 @@ fn RankedTrees.new(source: Forest, take prices: Prices) -> RankedTrees {
   var usual = SideTable<NodeId, Size?>.new()
   for id: NodeId, _ in layout.nodes {
     best = layout.alternatives(id).find_where(alternative => {
-      costs.excess(id, alternative).is_zero()
+      costs.extra_cost(id, alternative).is_zero()
         and layout.extra_phrases(sizes, id, alternative).is_zero()
     })
 
-    usual.push(best.map(at => layout.offsets[Int(id)] + at))
+    usual.push(best.map(at => layout.position(id, at)))
   }
 
   RankedTrees {
-    source,
+    variations: Variations { source, usual },
     costs,
     sizes,
-    usual,
     detours: SideTable.filled(layout.nodes, List<Detour>()),
   }
 }
@@ -86,7 +85,7 @@ fn Costs.fewest_phrases(self) -> List<Nat?> {
   var clauses = List<knuth.Clause>()
   for id: NodeId, _ in @layout.nodes {
     for alternative in @layout.alternatives(id) {
-      if not @excess(id, alternative).is_zero() { continue }
+      if not @extra_cost(id, alternative).is_zero() { continue }
       clauses.push(@layout.priced_clause(id, alternative, @layout.own_size(id)))
     }
   }
@@ -112,31 +111,32 @@ pub RankedTrees is Iterator {
       @listed.push(Excess.zero())
     } else {
       Candidate { base, visit, id, detour, excess } = try @candidates.pop(is_better)
-      @variations.push(Variation { base, visit, alternative: @detours[id][detour].alternative })
+      @variations.add(Variation { base, visit, alternative: @detours[id][detour].alternative })
       @listed.push(excess)
       if detour + 1 < @detours[id].size { @queue(base, visit, id, detour + 1) }
       if detour == 0 {
-        @queue_next_visit(base, @source.visits(@usual, @variations, base), after: visit)
+        @queue_next_visit(base, @variations.visits(base), after: visit)
       }
     }
 
-    visits = @source.visits(@usual, @variations, number)
+    visits = @variations.visits(number)
     for visit in visits { @sort_detours(visit.id) }
     @queue_next_visit(number, visits, after: none)
 
-    cost = @costs.least_of(@source.root()).add(@listed[number].cost)
-    RankedTree { tree: @source.tree_of(visits), cost }
+    cost = @costs.least_of(@variations.source.root()).add(@listed[number].cost)
+    RankedTree { tree: @variations.tree_of(visits), cost }
   }
 }
 
 fn RankedTrees.sort_detours(edit self, id: NodeId) {
-  layout = @source.layout
+  layout = @costs.layout
   if layout.alternatives(id).size < 2 or not @detours[id].is_empty() { return }
 
-  for position in layout.offsets[Int(id)]..layout.offsets[Int(id) + 1] {
-    if position == @usual[id] { continue }
-    cost = @costs.excess(id, layout.packed[position])
-    phrases = layout.extra_phrases(@sizes, id, layout.packed[position])
+  for at, alternative in layout.alternatives(id) {
+    position = layout.position(id, at)
+    if position == @variations.usual[id] { continue }
+    cost = @costs.extra_cost(id, alternative)
+    phrases = layout.extra_phrases(@sizes, id, alternative)
     @detours[id].push(Detour { alternative: position, excess: Excess { cost, phrases } })
   }
 
@@ -147,7 +147,7 @@ fn RankedTrees.sort_detours(edit self, id: NodeId) {
 // their numbers. This queues the best detour of the one that follows `after`, or else of the first.
 fn RankedTrees.queue_next_visit(edit self, base: Size, visits: [Visit], after: Size?) {
   var next: Size? = none
-  for visit in first_free_visit(@variations, base)..visits.size {
+  for visit in @variations.first_free_visit(base)..visits.size {
     if @detours[visits[visit].id].is_empty() { continue }
     if after is some(taken) and not @is_varied_before(visits, taken, visit) { continue }
     if next is some(best) and not @is_varied_before(visits, visit, best) { continue }
