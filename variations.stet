@@ -38,13 +38,14 @@ fn Variations.visits(self, tree_number: Size) -> List<Visit> {
     number = @found[number - 1].base
   }
 
+  layout = @source.layout
   var visits = List<Visit>(), pending: List<NodeId> = [@source.root()]
   while pending.pop() is some(id) {
     is_departure = departures.last()?.visit == visits.size
     alternative = if is_departure { departures.pop()?.alternative } else { @usual[id] }
     visits.push(Visit { id, alternative })
 
-    taken = @source.layout.packed[alternative else continue]
+    taken = layout.packed[alternative else continue]
     if taken.prefix is some(child) { pending.push(child) }
     if taken.last is some(child) { pending.push(child) }
   }
@@ -53,14 +54,15 @@ fn Variations.visits(self, tree_number: Size) -> List<Visit> {
 }
 
 fn Variations.tree_of(self, visits: [Visit]) -> Tree {
+  layout = @source.layout
   var steps = List<tree.Step>()
   for visit in reverse visits {
-    Node { kind, start, end } = @source.node(visit.id)
+    Node { kind, start, end } = layout.nodes[visit.id]
     match (kind, visit.alternative) {
       (:prefix(_), _) => {}
       (_, none) => steps.push(:token(start))
       (_, some(taken)) =>
-        steps.push(:phrase(tree.Use { rule: @source.layout.packed[taken].rule, start, end }))
+        steps.push(:phrase(tree.Use { rule: layout.packed[taken].rule, start, end }))
     }
   }
 
