@@ -1,7 +1,7 @@
 // Parses with some of a grammar's terminals switched off.
 
 import earley { Grammar, Level, Parser, Refused, Rule, Symbol }
-import ./groupings { groupings, level }
+import ./precedence/groupings { groupings, level }
 import ./notation { forest_of, parser_after }
 
 // Each rule's head, body and label.

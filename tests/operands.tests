@@ -6,7 +6,7 @@
 import earley { Associativity, Forest, Level, Rule, Tree }
 import random
 import ./compare { derivation_of, described, parse, walk }
-import ./groupings { distinct_groupings, groupings, level }
+import ./precedence/groupings { distinct_groupings, groupings, level }
 import ./model { Derivation }
 import ./notation { forest_of, parser_after, rules_of }
 

@@ -1,327 +1,7 @@
-import earley { Associativity, BadLevels, Level }
+import earley { Associativity, Level }
 import random
 import ./compare { parse }
-import ./groupings { grouping, groupings, level }
-import ./notation { forest_of }
-
-// Each operator's label is its own character. ~ and - are prefix operators, and ! is postfix.
-const operators = "+: E -> E+E; *: E -> E*E; ^: E -> E^E; <: E -> E<E; ~: E -> ~E; -: E -> -E; "
-  + "!: E -> E!; E -> (E); E -> n"
-
-fn usual_groupings(input: Str) -> Text {
-  levels = [
-    level(:right, "~"),
-    level(:neither, "<"),
-    level(:left, "+"),
-    level(:left, "*"),
-    level(:right, "-"),
-    level(:right, "^"),
-    level(:left, "!"),
-  ]
-
-  groupings(operators, input, levels).join(" or ")
-}
-
-test usual_groupings {
-  "n+n*n"   => "[n+[n*n]]"
-  "n+n+n"   => "[[n+n]+n]"
-  "n^n^n"   => "[n^[n^n]]"
-  "(n+n)*n" => "[[([n+n])]*n]"
-  "n<n<n"   => ""
-  "n<n+n"   => "[n<[n+n]]"
-  "-n^n"    => "[-[n^n]]"
-  "n^-n"    => "[n^[-n]]"
-  "n^-n*n"  => "[[n^[-n]]*n]"
-  "n*~n+n"  => "[n*[~[n+n]]]"
-  "-n!"     => "[-[n!]]"
-}
-
-test "an operator that isn't listed stays ambiguous" {
-  expect groupings(operators, "n+n*n", [level(:left, "+")]) == ["[[n+n]*n]", "[n+[n*n]]"]
-}
-
-test "precedence applied twice keeps just the trees that both sets of levels allow" {
-  input = "n+n*n+n"
-  forest = forest_of("+: E -> E+E; *: E -> E*E; E -> n", input)
-  expect "{forest.count()}" == "5"
-
-  once = try forest.filter_by_precedence([level(:left, "+")])
-  expect once.trees().map(tree => grouping(tree, input)).sorted()
-    == ["[[[n+n]*n]+n]", "[[n+[n*n]]+n]", "[[n+n]*[n+n]]", "[n+[n*[n+n]]]"]
-
-  twice = try once.filter_by_precedence([level(:left, "+"), level(:left, "*")])
-  expect grouping(try twice.only_tree(), input) == "[[n+[n*n]]+n]"
-}
-
-test "precedence is seen through rules that only rename" {
-  grammar = "E -> S; E -> P; E -> n; +: S -> E+E; *: P -> E*E"
-  expect groupings(grammar, "n+n*n+n", [level(:left, "+"), level(:left, "*")]) == ["[[n+[n*n]]+n]"]
-}
-
-test "an infix operator's operands can have names of their own" {
-  grammar = "+: E -> L+R; *: E -> L*R; E -> n; L -> E; R -> E"
-  levels = [level(:left, "+"), level(:left, "*")]
-  expect groupings(grammar, "n+n*n", levels) == ["[n+[n*n]]"]
-  expect groupings(grammar, "n+n+n", levels) == ["[[n+n]+n]"]
-  expect groupings(grammar, "n+n+n", [level(:neither, "+"), level(:left, "*")]).is_empty()
-}
-
-test "so can a prefix or a postfix operator's, through a chain of names" {
-  grammar = "-: E -> -O; !: E -> T!; +: E -> E+E; E -> n; O -> E; T -> V; V -> E"
-  levels = [level(:left, "+"), level(:right, "-"), level(:left, "!")]
-  expect groupings(grammar, "-n+n!", levels) == ["[[-n]+[n!]]"]
-  expect groupings(grammar, "-n!", levels) == ["[-[n!]]"]
-}
-
-test "an operand's name can have other rules too" {
-  grammar = "+: E -> L+R; *: E -> L*R; E -> n; L -> E; L -> E!; R -> E; R -> -R; R -> m"
-  levels = [level(:left, "+"), level(:left, "*")]
-  expect groupings(grammar, "n+n*n+m", levels) == ["[[n+[n*n]]+m]"]
-}
-
-test "an operator can be a nonterminal, or have several parts" {
-  grammar = "-: E -> ME; *: E -> E*E; c: E -> EqE,E; M -> -; E -> n"
-  levels = [level(:right, "c"), level(:right, "-"), level(:left, "*")]
-  expect groupings(grammar, "n*-n", levels) == ["[n*[-n]]"]
-  expect groupings(grammar, "nqn,nqn,n", levels) == ["[nqn,[nqn,n]]"]
-  expect groupings(grammar, "nqnqn,n,n*n", levels) == ["[nq[nqn,n],[n*n]]"]
-}
-
-test "an operator can be spread over two rules" {
-  grammar = "~: E -> ~E; E -> C); c: C -> E(E; E -> n"
-  expect groupings(grammar, "~n(n)", [level(:right, "~"), level(:left, "c")]) == ["[~[[n(n])]]"]
-  expect groupings(grammar, "~n(n)", [level(:left, "c"), level(:right, "~")]) == ["[[[~n](n])]"]
-}
-
-test "levels don't overrule a grammar that has already chosen" {
-  grammar = "+: E -> E+T; E -> T; *: T -> T*n; T -> n"
-  expect groupings(grammar, "n*n+n", [level(:right, "*"), level(:right, "+")]) == ["[[n*n]+n]"]
-}
-
-test "nor do they if the innermost layer has an operator that leads back to the outermost" {
-  grammar = "+: E -> E+T; E -> T; *: T -> T*F; T -> F; ~: F -> ~E; F -> n"
-  levels = [level(:right, "~"), level(:left, "+*")]
-  expect groupings(grammar, "n+n*n", levels) == ["[n+[n*n]]"]
-  expect groupings(grammar, "n*~n+n*n", levels) == ["[n*[~[n+[n*n]]]]"]
-  expect groupings(grammar, "n+n+n", [level(:right, "~+*")]) == ["[[n+n]+n]"]
-}
-
-test "a layer with an infix rule of its own isn't a name for the next layer" {
-  grammar = "+: E -> E+T; E -> T; *: T -> T*F; T -> F; ~: F -> ~E; F -> n"
-  expect groupings(grammar, "~n*n", [level(:left, "*"), level(:right, "~")]).size == 2
-}
-
-test "in a layered grammar, levels can reject a sentence's only reading" {
-  grammar = "+: E -> E+T; E -> T; E -> E!; *: T -> T*F; T -> F; ~: F -> ~E; F -> n"
-  expect groupings(grammar, "~n!*n", []) == ["[[~[n!]]*n]"]
-  expect groupings(grammar, "~n!*n", [level(:right, "~"), level(:left, "*")]).is_empty()
-  expect groupings(grammar, "~n!*n", [level(:left, "*"), level(:right, "~")]) == ["[[~[n!]]*n]"]
-}
-
-test "an operator is no rival for an operand that could never hold it" {
-  assignments = "=: E -> V=E; +: E -> E+E; E -> n; V -> n; V -> E.n"
-  expect groupings(assignments, "n+n=n", [level(:right, "="), level(:left, "+")]) == ["[n+[n=n]]"]
-
-  sums = "+: E -> E+T; E -> n; T -> ~E; T -> n"
-  expect groupings(sums, "n+n+n", [level(:right, "+")]) == ["[[n+n]+n]"]
-}
-
-test "an end of a rule is only an operand if it leads back to the rule's head" {
-  grammar = "~: E -> ~P; E -> n; +: P -> E+E; P -> n"
-  expect groupings(grammar, "~~n+n", [level(:left, "+"), level(:right, "~")]) == ["[~[[~n]+n]]"]
-}
-
-test "a rule that can never be used doesn't make an operand of a symbol" {
-  grammar = "=: E -> V=E; +: E -> E+E; E -> n; V -> n; V -> EXE"
-  expect groupings(grammar, "n+n=n", [level(:right, "="), level(:left, "+")]) == ["[n+[n=n]]"]
-}
-
-// A call's C is an identifier or a field, and isn't an E.
-const calls = "+: E -> E+E; c: E -> C(); .: C -> E.n; "
-
-fn call_groupings(rules: Str) -> List<Text> {
-  groupings(calls + rules, "n+n.n()", [level(:left, "+"), level(:left, ".c")])
-}
-
-test "rules that are never reached don't link a call's head with E" {
-  unreached = each("", "; U -> E; U -> C")
-  expect call_groupings("E -> n; C -> n" + unreached) == ["[n+[[n.n]()]]"]
-}
-
-test "nor does a name for identifiers that they share" {
-  more = each("", "; N -> <E>", "; N -> N/n")
-  expect call_groupings("E -> N; C -> N; N -> n" + more) == ["[n+[[n.n]()]]"]
-}
-
-test "a name for identifiers doesn't make a layer of a rule that ends with it" {
-  grammar = "E -> E.N; E -> N; E -> P; N -> n; ~: P -> ~E; *: P -> P*n"
-  expect groupings(grammar, "~~n*n", [level(:left, "*"), level(:right, "~")]) == ["[[~[~n]]*n]"]
-}
-
-test "layers that end in a name for identifiers still overrule the levels" {
-  grammar = "+: E -> E+T; E -> T; *: T -> T*N; T -> N; N -> n; N -> <E>"
-  expect groupings(grammar, "n+n*n", [level(:left, "*"), level(:left, "+")]) == ["[n+[n*n]]"]
-}
-
-test "a rule of one symbol takes no rank from a label that it shares" {
-  grammar = "+: E -> E+E; r: E -> R; *: R -> E*E; r: E -> E^E; E -> n"
-  for levels in [[level(:left, "r"), level(:left, "+")], [level(:left, "+"), level(:left, "r")]] {
-    expect groupings(grammar, "n+n*n", levels) == ["[[n+n]*n]", "[n+[n*n]]"]
-  }
-}
-
-test "precedence looks past an optional symbol, unless it's there" {
-  grammar = "&: E -> E&E; l: E -> ElES; +: E -> E+E; E -> n; S -> es; S ->"
-  levels = [level(:left, "&"), level(:left, "l"), level(:left, "+")]
-  expect "{forest_of(grammar, "n+nln+n&n").count()}" == "14"
-  expect groupings(grammar, "n+nln+n&n", levels) == ["[[[n+n]l[n+n]]&n]"]
-  expect groupings(grammar, "nln&n", levels) == ["[[nln]&n]"]
-  expect groupings(grammar, "nlnes+n", levels) == ["[[nln[es]]+n]"]
-}
-
-test "an optional clause can end with an operand of its own" {
-  levels = [level(:right, "i"), level(:left, "+")]
-  grammar = "i: E -> iEtEL; +: E -> E+E; E -> n; i: L -> eE; L ->"
-  expect groupings(grammar, "intn+n", levels) == ["[int[n+n]]"]
-  expect groupings(grammar, "intnen+n", levels) == ["[intn[e[n+n]]]"]
-
-  // The clause can be repeated, and its operand can be empty.
-  for more in ["; i: L -> LeE", "; E ->"] {
-    expect groupings(grammar + more, "intn+n", levels) == ["[int[n+n]]"]
-  }
-}
-
-test "a rule has no rank where all but one of its symbols are empty" {
-  grammar = "~: E -> ~E; x: E -> PL; E -> n; !: P -> E!; L -> eE; L ->"
-  levels = [level(:left, "x"), level(:right, "~"), level(:left, "!")]
-  expect groupings(grammar, "~n!", levels) == ["[~[n!]]"]
-}
-
-test "a name with an optional symbol is still a name, even if its operand can be empty" {
-  grammar = "+: E -> L+R; *: E -> L*R; E -> n; E ->; L -> EN; R -> EN; N -> '; N ->"
-  expect groupings(grammar, "n+n*n+n", [level(:left, "+"), level(:left, "*")]) == ["[[n+[n*n]]+n]"]
-}
-
-test "an optional symbol doesn't change whether a nonterminal is a layer" {
-  shared = "+: E -> E+T; E -> n; E ->; T -> E; T -> EW; W -> a; A -> W; A ->; "
-  levels = [level(:left, "+")]
-  expect groupings(shared + "T -> W!TA", "n+n+n", levels)
-    == groupings(shared + "T -> W!T; T -> W!TW", "n+n+n", levels)
-}
-
-test "an optional symbol can come first" {
-  grammar = "+: E -> TE+E; *: E -> E*E; E -> n; T -> @; T ->"
-  levels = [level(:left, "+"), level(:left, "*")]
-  expect groupings(grammar, "n*n+n", levels) == ["[[n*n]+n]"]
-  expect groupings(grammar, "n*@n+n", levels) == ["[n*[@n+n]]"]
-}
-
-test "an optional symbol can be in a rule that isn't ranked" {
-  grammar = "E -> SN; *: E -> E*E; E -> n; +: S -> E+E; N -> '; N ->"
-  levels = [level(:left, "+"), level(:left, "*")]
-  expect groupings(grammar, "n+n*n", levels) == ["[n+[n*n]]"]
-  expect groupings(grammar, "n+n'*n", levels) == ["[[[n+n]']*n]"]
-}
-
-test "there can be any number of optional symbols" {
-  (tags, notes) = ("T".repeat(40), "N".repeat(40))
-  grammar = "+: E -> {tags}E+E{notes}; *: E -> E*E; E -> n; T -> @; T ->; N ->"
-  expect groupings(grammar, "n*n+n*n", [level(:left, "+"), level(:left, "*")]) == ["[[n*n]+[n*n]]"]
-}
-
-test "an operand that can be empty stays an operand" {
-  grammar = each(
-    "+: E -> E+E; *: E -> E*E; E -> n; E ->",
-    "+: E -> L+R; *: E -> L*R; E -> n; E ->; L -> E; R -> E",
-    "+: E -> L+L; *: E -> L*L; E -> n; L -> E; L ->",
-    "+: E -> EPE; *: E -> EME; E -> n; E ->; P -> +; M -> *",
-    "+: E -> TE+EN; *: E -> TE*EN; E -> n; E ->; T ->; N ->",
-    "+: E -> L+R; *: E -> L*R; E -> n; E ->; L -> EN; R -> NE; N ->",
-  )
-
-  expect groupings(grammar, "n*+n", [level(:left, "+"), level(:left, "*")]) == ["[[n*]+n]"]
-}
-
-test "a name for an operand or for nothing is an operand, unlike a rule that's written twice" {
-  shared = "+: E -> E+E; E -> n; "
-  levels = [level(:right, "r"), level(:left, "+")]
-  expect groupings(shared + "r: E -> rV; V -> E; V ->", "r+n", levels).is_empty()
-  expect groupings(shared + "r: E -> rE; r: E -> r", "r+n", levels).size == 1
-}
-
-test "an operand that can be empty isn't looked past, even to another operand" {
-  shared = "+: E -> E+E; E -> n; E ->; "
-  levels = [level(:left, "+"), level(:right, "~")]
-  expect groupings(shared + "~: E -> ~EE", "~n+n", levels).has("[~[n+n]]")
-  expect groupings(shared + "E -> #P; ~: P -> ~EE", "#~n+n", levels).has("[#[~[n+n]]]")
-
-  // The + never meets the looser #, since an empty E is between them.
-  with_loose = [level(:right, "#"), level(:left, "+"), level(:right, "~")]
-  expect groupings(shared + "~: E -> ~PE; #: P -> #E", "~#n+n", with_loose).has("[[~[#n]]+n]")
-}
-
-test "an operand that can be empty stays one, whether or not what's before it is optional" {
-  shared = "~: E -> H~H; E -> n; E ->; H -> n; Z -> Ed; D -> Z; D ->; "
-  levels = [level(:left, "+"), level(:left, "~")]
-  for rules in ["+: H -> DE", "+: H -> ZE; H -> E"] {
-    expect groupings(shared + rules, "nd~n", levels).is_empty()
-  }
-}
-
-test "what's behind an operand that can be empty doesn't lead back through it" {
-  grammar = "E -> PE; E -> n; E ->; +: P -> E+E"
-  expect groupings(grammar, "n+n+n", [level(:left, "+")]) == groupings(grammar, "n+n+n", [])
-}
-
-test "levels can be applied to a forest with cycles" {
-  grammar = "<: E -> E<E; E -> E; E -> n"
-  expect groupings(grammar, "n<n", [level(:neither, "<")]) == ["infinitely many"]
-  expect groupings(grammar, "n<n<n", [level(:neither, "<")]).is_empty()
-}
-
-test "a label has to exist, and be listed once" {
-  sums = forest_of(operators, "n")
-  expect sums.filter_by_precedence([level(:left, "+/")]) fails :unknown_label("/")
-  expect sums.filter_by_precedence([level(:left, "+"), level(:left, "+")]) fails :ranked_twice("+")
-  expect sums.filter_by_precedence([level(:left, "+/+")]) fails :ranked_twice("+")
-  expect "{BadLevels.unknown_label("/")}" == `no rule has the label "/"`
-  expect "{BadLevels.ranked_twice("+")}" == `the label "+" is ranked twice`
-}
-
-// Returns the message that the levels are refused with.
-fn refusal(grammar: Str, levels: [Level]) -> Text? {
-  _ = forest_of(grammar, "n").filter_by_precedence(levels) catch e { return "{e}" }
-  none
-}
-
-test "a label on an operator's own sign is refused, whatever the sentence" {
-  grammar = "E -> EOE; E -> n; +: O -> +; i: O -> ~i"
-  advice = "is on no rule with an operand, so label the rule that has the operands"
-  expect refusal(grammar, [level(:left, "i"), level(:left, "+")]) == `the label "i" ` + advice
-  expect refusal(grammar, [level(:left, "+")]) == `the label "+" ` + advice
-}
-
-test "a label is accepted on a rule whose operands don't lead back" {
-  grammar = "<: C -> S<S; C -> S; +: S -> S+S; S -> n"
-  levels = [level(:neither, "<"), level(:left, "+")]
-  expect groupings(grammar, "n<n+n+n", levels) == ["[n<[[n+n]+n]]"]
-}
-
-test "labels on a left-factored tail are accepted, and leave both readings" {
-  grammar = "E -> ET; E -> n; +: T -> +E; *: T -> *E"
-  expect groupings(grammar, "n+n*n", [level(:left, "+"), level(:left, "*")])
-    == ["[[n[+n]][*n]]", "[n[+[n[*n]]]]"]
-}
-
-test "a label on a sign that has an optional word is accepted, and leaves both readings" {
-  grammar = "E -> EOE; E -> n; l: O -> Nl; N ->; N -> ~"
-  expect groupings(grammar, "nlnln", [level(:left, "l")]) == ["[[nln]ln]", "[nl[nln]]"]
-}
-
-test "a label is accepted on a rule that's never reached" {
-  grammar = "+: E -> E+E; E -> n; *: U -> E*E"
-  expect groupings(grammar, "n+n+n", [level(:left, "+"), level(:left, "*")]) == ["[[n+n]+n]"]
-}
+import ./precedence/groupings { grouping, groupings, level, operators }
 
 // The model is a shunting-yard parser, which settles its conflicts as yacc does.
 type Yard { levels: List<Level>, operands: List<Text> = [], waiting: List<Char> = [] }

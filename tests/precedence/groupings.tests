@@ -1,7 +1,11 @@
 // A short way for tests to write levels, and to read what precedence keeps.
 
 import earley { Associativity, Forest, Level, NodeId, Tree }
-import ./notation { forest_of }
+import ../notation { forest_of }
+
+// Each operator's label is its own character. ~ and - are prefix operators, and ! is postfix.
+pub const operators = "+: E -> E+E; *: E -> E*E; ^: E -> E^E; <: E -> E<E; ~: E -> ~E; -: E -> -E; "
+  + "!: E -> E!; E -> (E); E -> n"
 
 // Each character is a label.
 pub fn level(associativity: Associativity, labels: Str) -> Level {
