@@ -1,56 +1,13 @@
+// Compares precedence with its two models, on random levels, expressions and grammars.
+
 import earley { Associativity, Level }
 import random
-import ./compare { parse }
-import ./precedence/groupings { grouping, groupings, level, operators }
-
-// The model is a shunting-yard parser, which settles its conflicts as yacc does.
-type Yard { levels: List<Level>, operands: List<Text> = [], waiting: List<Char> = [] }
-
-// Returns none if two operators that can't be chained are.
-fn Yard.parse(edit self, input: Str) -> Text? {
-  for token in input.chars {
-    if token == 'n' {
-      @operands.push("n")
-      continue
-    }
-
-    while token is not '~' | '-' and @waiting.last() is some(top) {
-      side = if @rank(top) == @rank(token) {
-        @levels[@rank(top)].associativity
-      } else if @rank(top) > @rank(token) {
-        :left
-      } else {
-        :right
-      }
-
-      if side == :neither { return none }
-      if side == :right { break }
-      @reduce()
-    }
-
-    @waiting.push(token)
-    if token == '!' { @reduce() }
-  }
-
-  while not @waiting.is_empty() { @reduce() }
-  @operands.pop()
-}
-
-fn Yard.rank(self, operator: Char) -> Int {
-  @levels.find_where(each => each.labels.has("{operator}")) else panic("all are ranked")
-}
-
-fn Yard.reduce(edit self) {
-  operator = @waiting.remove(@waiting.size - 1)
-  last = @operands.remove(@operands.size - 1)
-  grouped = match operator {
-    '!' => "[{last}!]"
-    '~' | '-' => "[{operator}{last}]"
-    else => "[{@operands.remove(@operands.size - 1)}{operator}{last}]"
-  }
-
-  @operands.push(grouped)
-}
+import ../compare { described, parse, walk }
+import ../notation { rules_of }
+import ./grammars { plain_sample }
+import ./groupings { grouping, groupings, level, operators }
+import ./judge { Judge }
+import ./yard { yard_groupings }
 
 fn random_levels(edit rng: random.Rng) -> List<Level> {
   var levels = List.filled_by(
@@ -78,9 +35,7 @@ test "any levels leave just the tree that a shunting yard builds" (seed: u32) {
   for _ in 0..20 {
     levels = random_levels(edit rng)
     input = random_expression(edit rng)
-    var yard = Yard { levels }
-    wanted: List<Text> = if yard.parse(input) is some(tree) { [tree] } else { [] }
-    expect groupings(operators, input, levels) == wanted
+    expect groupings(operators, input, levels) == yard_groupings(input, levels)
   }
 }
 
@@ -113,15 +68,13 @@ fn with_loose_affixes(levels: [Level]) -> List<Level> {
 }
 
 fn check_against_yard(grammar: Str, input: Str, given: [Level], meant: [Level]) {
-  var yard = Yard { levels: meant }
-  wanted: List<Text> = if yard.parse(input) is some(tree) { [tree] } else { [] }
   kept: List<Text> = if parse(grammar, input) is none {
     []
   } else {
     groupings(grammar, input, given)
   }
 
-  expect kept == wanted
+  expect kept == yard_groupings(input, meant)
 }
 
 test "in a layered grammar, levels settle just what the layers leave open" (seed: u32) {
@@ -145,26 +98,15 @@ test "in a layered grammar, levels settle just what the layers leave open" (seed
   }
 }
 
-// Returns a rule for the operator, which is infix, prefix or postfix.
-fn random_operator(edit rng: random.Rng, operator: Str) -> Text {
-  names = List.filled_by(3, _ => ["E", "E", "T", "F"][rng.below(4)])
-  (head, left, right) = (names[0], names[1], names[2])
-  body = ["{left}{operator}{right}", "{operator}{right}", "{left}{operator}"][rng.below(3)]
-  "{head} -> {body}"
-}
-
-test "rules that can never be used change nothing that levels keep" (seed: u32) {
+test "in a plain grammar, precedence keeps just the trees that the model does" (seed: u32) {
   var rng = random.new(seed)
-  var grammar = "E -> n; T -> n; F -> n", levels = List<Level>()
-  for operator in ["+", "*", "~"] {
-    grammar.add("; {operator}: {random_operator(edit rng, operator)}")
-    levels.push(level(Associativity.all[rng.below(3)], operator))
-  }
-
-  // X has no rules.
-  padded = grammar + List.filled_by(4, _ => "; {random_operator(edit rng, "X")}").join("")
-  for input in ["???", "????", "?????"] {
-    if parse(grammar, input) is none { continue }
-    expect groupings(padded, input, levels) == groupings(grammar, input, levels)
+  for _ in 0..3 {
+    sample = plain_sample(edit rng)
+    judge = Judge { rules: rules_of(sample.grammar), levels: sample.levels }
+    for input in ["???", "????", "?????"] {
+      forest = parse(sample.grammar, input) else continue
+      wanted = walk(forest, 100).filter(tree => judge.keeps(tree))
+      expect described(walk(forest.filter_by_precedence(sample.levels), 100)) == described(wanted)
+    }
   }
 }
