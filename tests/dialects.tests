@@ -54,7 +54,7 @@ test "a terminal that's off is neither offered nor read, however it's listed" {
   expect parser.expected() == ["id", "num"]
 }
 
-test "a copy has the list too, and the grammar's other parsers don't" {
+test "a copy has the same terminals off, and the grammar's other parsers don't" {
   (grammar, input) = (queries(), "select id from id where id".words().list())
   var parser = Parser.new(grammar, matches, off: ["like", "limit"])
   parser.feed_all(input)

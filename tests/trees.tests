@@ -31,7 +31,7 @@ test "a fold goes from left to right, and passes its closure's failure on" {
   ) fails Stop { position: 2 }
 }
 
-test "the list ends, and stays ended" {
+test "the list of trees ends, and stays ended" {
   forest = forest_of("S -> SS; S -> a", "a".repeat(8))
   var trees = forest.trees()
   for _ in 0..429 { expect trees.next() is not none }

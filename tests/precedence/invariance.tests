@@ -35,7 +35,7 @@ test "a name for identifiers never changes the groupings, even if it has bracket
 }
 
 // A dotted name has the shape of a layer, so these grammars have no other rules of one symbol.
-test "nor does sharing a dotted name" (seed: u32) {
+test "sharing a dotted name never changes the groupings" (seed: u32) {
   var rng = random.new(seed)
   for more in ["; N -> N.n", "; N -> n.N"] {
     sample = plain_sample(edit rng)

@@ -7,7 +7,7 @@ test "levels don't overrule a grammar that has already chosen" {
   expect groupings(grammar, "n*n+n", [level(:right, "*"), level(:right, "+")]) == ["[[n*n]+n]"]
 }
 
-test "nor do they if the innermost layer has an operator that leads back to the outermost" {
+test "levels don't overrule layers, even if the innermost leads back to the outermost" {
   grammar = "+: E -> E+T; E -> T; *: T -> T*F; T -> F; ~: F -> ~E; F -> n"
   levels = [level(:right, "~"), level(:left, "+*")]
   expect groupings(grammar, "n+n*n", levels) == ["[n+[n*n]]"]

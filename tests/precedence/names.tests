@@ -22,7 +22,7 @@ test "an infix operator's operands can have names of their own" {
   expect groupings(grammar, "n+n+n", [level(:neither, "+"), level(:left, "*")]).is_empty()
 }
 
-test "so can a prefix or a postfix operator's, through a chain of names" {
+test "a prefix or a postfix operator's operand can have a chain of names" {
   grammar = "-: E -> -O; !: E -> T!; +: E -> E+E; E -> n; O -> E; T -> V; V -> E"
   levels = [level(:left, "+"), level(:right, "-"), level(:left, "!")]
   expect groupings(grammar, "-n+n!", levels) == ["[[-n]+[n!]]"]
@@ -42,12 +42,12 @@ fn call_groupings(rules: Str) -> List<Text> {
   groupings(calls + rules, "n+n.n()", [level(:left, "+"), level(:left, ".c")])
 }
 
-test "rules that are never reached don't link a call's head with E" {
+test "rules that are never reached don't link a call's head with an expression" {
   unreached = each("", "; U -> E; U -> C")
   expect call_groupings("E -> n; C -> n" + unreached) == ["[n+[[n.n]()]]"]
 }
 
-test "nor does a name for identifiers that they share" {
+test "a shared name for identifiers doesn't link a call's head with an expression" {
   more = each("", "; N -> <E>", "; N -> N/n")
   expect call_groupings("E -> N; C -> N; N -> n" + more) == ["[n+[[n.n]()]]"]
 }

@@ -67,7 +67,7 @@ test "an optional clause can end with an operand of its own" {
   }
 }
 
-test "a list of clauses can have an empty rule" {
+test "a list of clauses with an empty rule is optional" {
   list = each("i: L -> eEtEL", "i: L -> LeEtE")
   grammar = "i: E -> iEtEL; +: E -> E+E; E -> n; L ->; " + list
   levels = [level(:right, "i"), level(:left, "+")]
@@ -75,7 +75,7 @@ test "a list of clauses can have an empty rule" {
   expect groupings(grammar, "intn+n", levels) == ["[int[n+n]]"]
 }
 
-test "so can a list of expressions, though it can be just one of them" {
+test "a list of expressions with an empty rule is optional, though it can be just one of them" {
   list = each("A -> AE", "A -> EA", "A -> L; L -> E; L -> LE", "A -> E; A -> EE")
   grammar = "p: E -> pA; +: E -> E+E; E -> n; A ->; " + list
   levels = [level(:right, "p"), level(:left, "+")]
@@ -94,7 +94,7 @@ test "an optional clause can begin with a dotted name" {
   expect groupings(grammar, "nlnln", [level(:neither, "l")]).is_empty()
 }
 
-test "such a clause doesn't lose a sentence its only reading" {
+test "an optional clause that begins with a dotted name doesn't lose a sentence its only reading" {
   grammar = "+: E -> T+T; E -> TO; -: T -> -T; T -> E!; T -> n; O ->; O -> P=E" + dotted_names
   expect groupings(grammar, "-n+n", [level(:right, "-"), level(:left, "+")]) == ["[[-n]+n]"]
 }
@@ -108,7 +108,7 @@ test "an optional list of clauses can follow a left operand, even one that can b
   expect groupings(grammar, "n+n+n", [level(:neither, "+")]).is_empty()
 }
 
-test "such a list doesn't lose a reading" {
+test "an optional list of clauses doesn't lose a sentence one of its readings" {
   grammar = "E -> n; p: E -> E!O; O ->; O -> A; p: A -> @E; p: A -> A@E"
   expect groupings(grammar, "n!@n!@n", [level(:right, "p")])
     == ["[n![@[n![@n]]]]", "[n![[@[n!]]@n]]"]
@@ -121,7 +121,7 @@ test "a pair of expressions can be optional" {
   expect groupings(grammar, "yn:n+n", levels) == ["[y[n:[n+n]]]"]
 }
 
-test "so can a pair of left operands after one, even if they can be missing" {
+test "a pair of left operands can be optional after another, even if they can be missing" {
   grammar = "+: E -> E+E; *: E -> L*E; E -> n; E ->; L -> EO; O ->; O -> a; O -> L:L"
   expect groupings(grammar, "n+n*n", [level(:left, "+"), level(:left, "*")]) == ["[n+[n*n]]"]
 }
@@ -195,7 +195,7 @@ test "a missing expression is an operand, however its operators are written" {
   expect kept == ["[~[+n]]"]
 }
 
-test "so is a name for an expression or for nothing, and any name for that" {
+test "a name for an expression or for nothing is an operand, and so is any name for that" {
   value =
     each("V -> E; V ->", "V -> W; W -> E; W ->", "V -> G; V ->; G -> E", "V -> E; V -> Z; Z ->")
   sums = each("+: E -> E+E; E -> n", "+: E -> E+T; E -> T; T -> n; T -> -E")
@@ -205,7 +205,7 @@ test "so is a name for an expression or for nothing, and any name for that" {
 
 // The limits of going by a nonterminal's shape.
 
-test "the rule goes by shape, so a layer with an empty rule of its own is a list" {
+test "a layer with an empty rule of its own is a list, and so is optional" {
   grammar = "+: E -> E+T; E -> T; E ->; ~: T -> ~E; T -> n"
   expect groupings(grammar, "~+n", [level(:right, "~"), level(:left, "+")]) == ["[~+n]", "[~[+n]]"]
 }
@@ -217,12 +217,12 @@ test "a name for a layer that recurses at one end, or for nothing, is optional" 
   expect groupings(grammar, "rn+n", levels) == ["[r[n+n]]"]
 }
 
-test "and a list that recurses at both ends is an expression" {
+test "a list that recurses at both ends is an expression" {
   grammar = "p: E -> pA; +: E -> E+E; E -> n; A ->; A -> E; A -> A,A"
   expect groupings(grammar, "p+n", [level(:right, "p"), level(:left, "+")]).is_empty()
 }
 
-test "so is a clause with an atom of its own that can be both operands of one rule" {
+test "a clause is an expression if it has an atom of its own and can be both operands of one rule" {
   grammar = "r: E -> B.B; +: E -> E+E; E -> n; B ->; B -> *; B -> E"
   expect groupings(grammar, "n.+n", [level(:right, "r"), level(:left, "+")]).is_empty()
 }
