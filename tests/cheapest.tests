@@ -1,10 +1,11 @@
 import big { Nat }
 import earley { Cheapest, NegativeCost }
-import ./notation { forest_of }
+import ./notation { forest_of, written }
 import ./priced {
   at_most_three_deep, english, english_costs, first_rule_by_width, sum_and_product, tiny_or_vast,
-  with_tighter_product, written,
+  with_tighter_product,
 }
+import ./stop { Stop }
 
 fn summary(kept: Cheapest) -> Text { "{kept.forest.count()} at {kept.cost}" }
 
@@ -77,8 +78,6 @@ test "a negative cost's message names the phrase" {
   expect "{NegativeCost { ..problem, label: "low" }}".starts_with("rule 3 (NP, labeled low) has")
 }
 
-data Stop {}
-
 test "keeping the cheapest passes its closure's failure on" {
-  expect forest_of("S -> a", "a").keep_cheapest(_ => fail Stop {}) fails Stop {}
+  expect forest_of("S -> a", "a").keep_cheapest(_ => fail Stop {}) fails Stop { .. }
 }

@@ -2,8 +2,9 @@ import earley { Phrase, Place }
 import ./arbitrary { Arbitrary }
 import ./compare { described, listed, parse, walk }
 import ./model { Derivation, Model }
-import ./notation { forest_of }
+import ./notation { forest_of, written }
 import ./samples { awkward_grammars, random_grammar }
+import ./stop { Stop }
 
 test "a filter removes each tree that has a phrase that it rejects" {
   sums = forest_of("E -> E+E; E -> n", "n+n+n+n")
@@ -36,7 +37,7 @@ test "a context gives each else to the nearest if, however deep that is" {
   })
 
   tree = try kept.only_tree()
-  expect tree.bracketed(at => input[at..at + 1]) == "(S i (S i (S x) e (S i (S x) e (S x))))"
+  expect written(tree, input) == "(S i (S i (S x) e (S i (S x) e (S x))))"
 }
 
 test "a node that two trees share can pass in one's context and fail in the other's" {
@@ -46,16 +47,14 @@ test "a node that two trees share can pass in one's context and fail in the othe
   kept = try forest.filter_in_context(
     false,
     (_, place) => place.head == "B",
-    (is_in_b, phrase) => { is_in_b or phrase.head != "X" },
+    (is_in_b, phrase) => is_in_b or phrase.head != "X",
   )
 
-  expect (try kept.only_tree()).bracketed(_ => "a") == "(S (B (X a)))"
+  expect written(try kept.only_tree(), "a") == "(S (B (X a)))"
 }
 
-data Stop {}
-
 test "a filter passes its closure's failure on" {
-  expect forest_of("S -> a", "a").filter(_ => fail Stop {}) fails Stop {}
+  expect forest_of("S -> a", "a").filter(_ => fail Stop {}) fails Stop { .. }
 }
 
 fn check_filters(grammar: Str, input: Str, seed: Int) {

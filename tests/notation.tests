@@ -1,6 +1,6 @@
-// A short way for tests to write grammars, whose terminals and tokens are both Chars.
+// A short way for tests to write grammars and trees, whose terminals and tokens are both Chars.
 
-import earley { Forest, Grammar, Parser, Rule, Symbol }
+import earley { Forest, Grammar, Parser, Rule, Symbol, Tree }
 
 // Reads rules such as "add: E -> E+E; E -> n; E ->". A capital letter is a nonterminal, any other
 // character is a terminal, and the label is optional.
@@ -38,3 +38,5 @@ pub fn parser_after(grammar: Str, input: Str, off: Str = "") -> Parser<Char, Cha
 pub fn forest_of(grammar: Str, input: Str, off: Str = "") -> Forest {
   parser_after(grammar, input, off).forest() else panic("{input} should be a sentence of {grammar}")
 }
+
+pub fn written(tree: Tree, input: Str) -> Text { tree.bracketed(at => input[at..at + 1]) }

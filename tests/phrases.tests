@@ -5,6 +5,7 @@ import ./priced {
   at_most_three_deep, english, english_costs, first_rule_by_width, sum_and_product, tiny_or_vast,
   with_tighter_product,
 }
+import ./stop { Stop }
 
 // Each entry has the cost, the rule's position and the span.
 fn listing(forest: Forest, costs: [Int]) -> List<Text> {
@@ -60,8 +61,6 @@ test "a phrase's cost is exact beyond 128 bits" {
     == [Nat.zero()].list() + List.filled(41, Nat.from_u64(1).shl(142))
 }
 
-data Stop {}
-
 test "listing phrases passes its closure's failure on" {
-  expect forest_of("S -> a", "a").phrases_by_cost(_ => fail Stop {}) fails Stop {}
+  expect forest_of("S -> a", "a").phrases_by_cost(_ => fail Stop {}) fails Stop { .. }
 }

@@ -1,6 +1,6 @@
 // Forests and costs that the tests on costs share.
 
-import earley { Forest, Grammar, Level, Parser, Phrase, RankedTree, Rule, Tree }
+import earley { Forest, Grammar, Level, Parser, Phrase, RankedTree, Rule }
 import ./notation { fits, forest_of }
 
 // N, V and P stand for NP, VP and PP.
@@ -37,8 +37,6 @@ pub fn tiny_or_vast() -> Forest {
   Parser.new(Grammar.new("0", rules), fits).forest()
     else panic("the grammar has the empty sentence")
 }
-
-pub fn written(tree: Tree, input: Str) -> Text { tree.bracketed(at => input[at..at + 1]) }
 
 pub fn first_ranked(forest: Forest, limit: Size, cost: fn(Phrase) -> Int) -> List<RankedTree> {
   var ranked = forest.trees_by_cost(cost), found = List<RankedTree>()

@@ -1,9 +1,10 @@
 import earley { Forest, NegativeCost, Phrase, RankedTree }
-import ./notation { forest_of }
+import ./notation { forest_of, written }
 import ./priced {
   at_most_three_deep, english, english_costs, first_ranked, first_rule_by_width, sum_and_product,
-  tiny_or_vast, written,
+  tiny_or_vast,
 }
+import ./stop { Stop }
 
 // Writes out the first three trees.
 fn ranking(forest: Forest, input: Str, cost: fn(Phrase) -> Int) -> List<Text> {
@@ -97,8 +98,6 @@ test "the first thousand of countless ties are all different" {
   expect count_different(first_ranked(pairs, 1000, _ => 0)) == 1000
 }
 
-data Stop {}
-
 test "ranking passes its closure's failure on" {
-  expect forest_of("S -> a", "a").trees_by_cost(_ => fail Stop {}) fails Stop {}
+  expect forest_of("S -> a", "a").trees_by_cost(_ => fail Stop {}) fails Stop { .. }
 }

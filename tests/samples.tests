@@ -26,8 +26,8 @@ pub fn random_grammar(seed: Int) -> Text {
   var rng = random.new(seed)
   rules = List.filled_by(2 + rng.below(6), index => {
     head = if index == 0 { "S" } else { pick(edit rng, "SSAB") }
-    body = List.filled_by(rng.below(4), _ => pick(edit rng, "SABaab"))
-    "{head} -> {body.join("")}"
+    size = rng.below(4)
+    "{head} -> {pick(edit rng, "SABaab", size)}"
   })
 
   rules.join("; ")
@@ -48,7 +48,7 @@ fn large_grammar(edit rng: random.Rng) -> Text {
   rules = List.filled_by(rng.between(6, 16), index => {
     head = if index == 0 { "S" } else { pick(edit rng, "SSABCDE") }
     size = [0, 1, 1, 1, 2, 2, 2, 3, 3, 4, 5, 6][rng.below(12)]
-    "{head} -> {List.filled_by(size, _ => pick(edit rng, "SSABCDEaabbcd")).join("")}"
+    "{head} -> {pick(edit rng, "SSABCDEaabbcd", size)}"
   })
 
   rules.join("; ")
@@ -88,7 +88,10 @@ fn random_sentence(edit rng: random.Rng, start: Str, rules: [Rule<Char>]) -> Tex
   none
 }
 
-fn pick(edit rng: random.Rng, letters: Str) -> Text { "{Char(letters[rng.below(letters.size)])}" }
+// Returns so many of these letters, each drawn at random.
+pub fn pick(edit rng: random.Rng, letters: Str, count: Size = 1) -> Text {
+  List.filled_by(count, _ => "{Char(letters[rng.below(letters.size)])}").join("")
+}
 
 // Returns every string of these letters that's no longer than `longest`.
 pub fn all_inputs(letters: Str, longest: Size) -> List<Text> {

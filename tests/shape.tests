@@ -4,38 +4,19 @@
 import big { Nat }
 import earley { Alternative, Forest, Node, NodeId, Rule, Symbol }
 import random
+import ./arbitrary { Arbitrary }
 import ./compare { parse }
 import ./notation { fits, rules_of }
 import ./samples { awkward_grammars, large_sample, long_sentence }
 
-// A filter with three contexts, which rejects one phrase in `odds`, or none if that's 0.
-data Sieve { seed: u32, odds: Int }
-
-fn Sieve.mix(self, facts: [Int]) -> Int {
-  var mixed = u64(@seed)
-  for fact in facts {
-    mixed = ((mixed +% u64(fact)) *% 0x9e37_79b9_7f4a_7c15) >> 20
-  }
-
-  Int(mixed)
-}
-
-fn Sieve.inner(self, context: Int, rule: Int, position: Int) -> Int {
-  if @odds == 0 { 0 } else { @mix([context, rule, position]) % 3 }
-}
-
-fn Sieve.keeps(self, context: Int, rule: Int, start: Int, end: Int) -> Bool {
-  @odds == 0 or @mix([context, rule, start, end]) % @odds > 0
-}
-
 // The first `length` symbols of a rule, over some tokens, in a phrase that has this context.
 data Goal { rule: Int, length: Int, start: Int, end: Int, context: Int }
 
-// `met` has each goal that some tree meets, all of whose inner phrases pass the sieve.
-type Goals { rules: List<Rule<Char>>, input: List<Char>, sieve: Sieve, met: Set<Goal> = Set() }
+// `met` has each goal that some tree meets, all of whose inner phrases pass the filter.
+type Goals { rules: List<Rule<Char>>, input: List<Char>, filter: Arbitrary, met: Set<Goal> = Set() }
 
-fn Goals.new(grammar: Str, input: Str, sieve: Sieve) -> Goals {
-  var goals = Goals { rules: rules_of(grammar), input: input.char_list(), sieve }
+fn Goals.new(grammar: Str, input: Str, filter: Arbitrary) -> Goals {
+  var goals = Goals { rules: rules_of(grammar), input: input.char_list(), filter }
   for start in reverse 0..=input.size {
     for end in start..=input.size {
       while goals.meet_more(start, end) {}
@@ -48,7 +29,7 @@ fn Goals.new(grammar: Str, input: Str, sieve: Sieve) -> Goals {
 fn Goals.meet_more(edit self, start: Int, end: Int) -> Bool {
   known = @met.size
   for rule in 0..@rules.size {
-    for context in 0..(if @sieve.odds == 0 { 1 } else { 3 }) {
+    for context in 0..@filter.context_count() {
       @met.add(Goal { rule, length: 0, start, end: start, context })
       for length in 1..=@rules[rule].body.size {
         goal = Goal { rule, length, start, end, context }
@@ -79,17 +60,19 @@ fn Goals.splits(self, goal: Goal) -> List<Int> {
 fn Goal.before(self, middle: Int) -> Goal { Goal { ..self, length: @length - 1, end: middle } }
 
 fn Goals.last_phrases(self, goal: Goal, middle: Int) -> List<Goal> {
-  :nonterminal(name) = @rules[goal.rule].body[goal.length - 1] else return []
-  @phrases(name, middle, goal.end, @sieve.inner(goal.context, goal.rule, goal.length - 1))
+  body = @rules[goal.rule].body
+  :nonterminal(name) = body[goal.length - 1] else return []
+  inner = @filter.inner(goal.context, goal.rule, goal.length - 1, is_last: goal.length == body.size)
+  @phrases(name, middle, goal.end, inner)
 }
 
-// Returns a goal for each of a nonterminal's rules that covers these tokens and passes the sieve.
+// Returns a goal for each of a nonterminal's rules that covers these tokens and passes the filter.
 fn Goals.phrases(self, name: Str, start: Int, end: Int, context: Int) -> List<Goal> {
   var found = List<Goal>()
   for number, rule in @rules {
     goal = Goal { rule: number, length: rule.body.size, start, end, context }
     if rule.head != name or not @met.has(goal) or @rules[..number].has(rule) { continue }
-    if @sieve.keeps(context, number, start, end) { found.push(goal) }
+    if @filter.keeps(context, number, start, end) { found.push(goal) }
   }
 
   found
@@ -161,8 +144,8 @@ fn Comparison.check_children(edit self, goal: Goal, alternative: Alternative) ->
   (try prefixes).mul(try lasts)
 }
 
-fn check_shape(found: Forest?, grammar: Str, input: Str, sieve: Sieve) {
-  goals = Goals.new(grammar, input, sieve)
+fn check_shape(found: Forest?, grammar: Str, input: Str, filter: Arbitrary) {
+  goals = Goals.new(grammar, input, filter)
   wanted = goals.phrases("S", 0, input.size, 0)
   expect (found is none) == wanted.is_empty()
 
@@ -176,17 +159,11 @@ fn check_shape(found: Forest?, grammar: Str, input: Str, sieve: Sieve) {
 
 fn check_sample(grammar: Str, input: Str, seed: u32) {
   found = parse(grammar, input)
-  check_shape(found, grammar, input, Sieve { seed, odds: 0 })
+  check_shape(found, grammar, input, Arbitrary { seed, odds: 0 })
 
   forest = found else return
-  sieve = Sieve { seed, odds: [4, 10, 40][seed % 3] }
-  kept = forest.filter_in_context(
-    0,
-    (context, place) => sieve.inner(context, place.rule, place.position),
-    (context, phrase) => sieve.keeps(context, phrase.rule, phrase.start, phrase.end),
-  )
-
-  check_shape(kept, grammar, input, sieve)
+  filter = Arbitrary { seed, odds: [4, 10, 40][seed % 3] }
+  check_shape(filter.apply(forest), grammar, input, filter)
 }
 
 test "a long input's forest has exactly its derivations, in an awkward grammar" {

@@ -1,9 +1,10 @@
 import ./compare { described, listed }
 import ./model { Model }
-import ./notation { forest_of }
+import ./notation { forest_of, written }
+import ./stop { Stop }
 
 fn readings(grammar: Str, input: Str) -> List<Text> {
-  forest_of(grammar, input).trees().map(tree => tree.bracketed(at => input[at..at + 1])).sorted()
+  forest_of(grammar, input).trees().map(tree => written(tree, input)).sorted()
 }
 
 test "each tree can be written with brackets" {
@@ -19,8 +20,6 @@ test "only_tree doesn't choose between readings" {
   tree = try forest_of("add: E -> E+E; one: E -> n", "n+n").only_tree()
   expect tree.phrases().map(each => "{each.label} {each.start}") == ["one 0", "one 2", "add 0"]
 }
-
-data Stop { position: Size }
 
 test "a fold goes from left to right, and passes its closure's failure on" {
   tree = try forest_of("S -> aAb; A -> cc", "accb").only_tree()

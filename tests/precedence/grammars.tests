@@ -4,6 +4,7 @@
 import earley { Associativity, Level }
 import random
 import ../notation { parser_after }
+import ../samples { pick }
 import ./groupings { level }
 
 // Its levels have one label each, and so do its operators.
@@ -87,7 +88,7 @@ pub fn Sample.with_names(self, edit rng: random.Rng) -> Sample {
       else => "{letter}"
     }
 
-    grammar.push_char(Char(choices[rng.below(choices.size)]))
+    grammar.add(pick(edit rng, choices))
   }
 
   Sample { ..self, grammar: grammar + "; G -> E; H -> E; I -> H; J -> T; K -> J; L -> F" }
@@ -154,11 +155,8 @@ const optional_rules = "; A ->; A -> a; W -> a; B ->; B -> Bb; X -> b; X -> Xb"
 
 // Returns none, one or two of these optional symbols.
 fn some_of(edit rng: random.Rng, symbols: Str) -> Text {
-  List
-    .filled_by([0, 0, 0, 1, 1, 2][rng.below(6)], _ => {
-      "{Char(symbols[rng.below(symbols.size)])}"
-    })
-    .join("")
+  count = [0, 0, 0, 1, 1, 2][rng.below(6)]
+  pick(edit rng, symbols, count)
 }
 
 // Returns the body with and without each optional symbol.

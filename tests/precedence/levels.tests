@@ -3,6 +3,7 @@
 import earley { BadLevels, Level, Rule }
 import random
 import ../notation { forest_of, rules_of }
+import ../samples { pick }
 import ./groupings { groupings, level, operators }
 
 test "a label has to exist, and be listed once" {
@@ -49,10 +50,6 @@ test "a label on a sign that has an optional word is accepted, and leaves both r
   expect groupings(grammar, "nlnln", [level(:left, "l")]) == ["[[nln]ln]", "[nl[nln]]"]
 }
 
-fn letters(edit rng: random.Rng, choices: Str, size: Size) -> Text {
-  List.filled_by(size, _ => "{Char(choices[rng.below(choices.size)])}").join("")
-}
-
 fn can_be_ranked(rule: Rule<Char>) -> Bool {
   rule.body is [:nonterminal(_), _, ..] or rule.body is [_, .., :nonterminal(_)]
 }
@@ -63,14 +60,14 @@ test "levels are refused for the first label that's repeated or has no rule to r
   // X has no rules, O can be empty, and no rule has the label z.
   var grammar = "E -> n; E -> mm; O ->"
   for _ in 0..6 {
-    (label, head) = (letters(edit rng, "pqrs", 1), letters(edit rng, "EEO", 1))
+    (label, head) = (pick(edit rng, "pqrs"), pick(edit rng, "EEO"))
     size = rng.below(4)
-    grammar.add("; {label}: {head} -> {letters(edit rng, "EEOX++", size)}")
+    grammar.add("; {label}: {head} -> {pick(edit rng, "EEOX++", size)}")
   }
 
   levels = List.filled_by(rng.below(4), _ => {
     size = rng.below(3)
-    level(:left, letters(edit rng, "ppqqrrssz", size))
+    level(:left, pick(edit rng, "ppqqrrssz", size))
   })
 
   listed = levels.flat_map(each => each.labels)
