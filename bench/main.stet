@@ -1,17 +1,7 @@
 // Times each stage on large inputs, and checks the answers. Build it with optimization.
 
-import earley { Forest, Grammar, Level, Parser, Phrase, Rule, Symbol }
-
-fn same(token: u8, terminal: u8) -> Bool { token == terminal }
-
-// A capital letter is a nonterminal, and the body is the label too.
-fn rule(head: Str, body: Str) -> Rule<u8> {
-  Rule { head, body: body.bytes.map(symbol), label: body }
-}
-
-fn symbol(letter: u8) -> Symbol<u8> {
-  if letter is 'A'..='Z' { :nonterminal("{Char(letter)}") } else { :terminal(letter) }
-}
+import earley { Forest, Grammar, Parser, Phrase, Rule }
+import ./families { Family, by_width }
 
 fn timed<T>(stage: Str, work: fn() -> T) -> T {
   start = Clock.monotonic()
@@ -20,9 +10,9 @@ fn timed<T>(stage: Str, work: fn() -> T) -> T {
   result
 }
 
-fn parse(title: Str, rules: [Rule<u8>], input: Str, off: Str = "") -> Forest {
+fn parse(title: Str, family: Family, input: Str, off: Str = "") -> Forest {
   Console.print("{title}, {input.size.with_commas()} tokens")
-  var parser = Parser.new(Grammar.new(rules[0].head, rules), same, off)
+  var parser = family.parser(off)
   timed("feed", () => parser.feed_all(input) catch e { panic("{e}") })
   forest = timed("forest", () => parser.forest()) else panic("the input is a sentence")
   Console.print("  {forest.alternative_count().with_commas()} alternatives")
@@ -37,7 +27,11 @@ fn check_one_tree(forest: Forest) {
   check_costs(forest, 1, "by width", by_width)
 }
 
-fn by_width(phrase: Phrase) -> Int { phrase.end - phrase.start }
+fn check_precedence(title: Str, family: Family) {
+  (forest, levels) = (parse(title, family, family.input(150)), family.levels())
+  kept = timed("precedence", () => forest.filter_by_precedence(levels) catch e { panic("{e}") })
+  check_one_tree(kept else panic("precedence should leave a tree"))
+}
 
 // Ranks so many trees, and checks that the three calls agree on the least cost. The largest forests
 // take over a minute together, so they're only ranked if the argument is `all`.
@@ -77,57 +71,19 @@ fn check_large_dialect(size: Size) {
 fn main() {
   check_large_dialect(200_000)
 
-  layered = [
-    rule("E", "E+T"),
-    rule("E", "T"),
-    rule("T", "T*F"),
-    rule("T", "F"),
-    rule("F", "(E)"),
-    rule("F", "n"),
-  ]
+  check_one_tree(parse("Arithmetic", :layered, Family.layered.input(125_000)))
+  check_one_tree(parse("Arithmetic with * off", :layered, "n+(n+n)+".repeat(125_000) + "n", "*"))
+  check_one_tree(parse("Nesting", :layered, "(".repeat(100_000) + "n" + ")".repeat(100_000)))
+  check_one_tree(parse("Right recursion", :right_list, Family.right_list.input(5000)))
 
-  check_one_tree(parse("Arithmetic", layered, "n*(n+n)+".repeat(125_000) + "n"))
-  check_one_tree(parse("Arithmetic with * off", layered, "n+(n+n)+".repeat(125_000) + "n", "*"))
-  check_one_tree(parse("Nesting", layered, "(".repeat(100_000) + "n" + ")".repeat(100_000)))
-  check_one_tree(parse("Right recursion", [rule("L", "aL"), rule("L", "")], "a".repeat(5000)))
+  check_precedence("Ambiguous operators", :infix)
+  check_precedence("Named operands and optional symbols", :named)
 
-  flat = [rule("E", "E+E"), rule("E", "E*E"), rule("E", "n")]
-  levels = [
-    Level { associativity: :left, labels: ["E+E"] },
-    Level { associativity: :left, labels: ["E*E"] },
-  ]
-
-  sums = parse("Ambiguous operators", flat, "n+n*".repeat(150) + "n")
-  kept = timed("precedence", () => sums.filter_by_precedence(levels) catch e { panic("{e}") })
-  check_one_tree(kept else panic("precedence should leave a tree"))
-
-  // The operands have names, and a sum can have a tag before it and a note after it.
-  dressed = [
-    Rule { ..rule("E", "TL+RN"), label: "E+E" },
-    Rule { ..rule("E", "L*R"), label: "E*E" },
-    rule("E", "n"),
-    rule("L", "E"),
-    rule("R", "E"),
-    rule("T", "@"),
-    rule("T", ""),
-    rule("N", "!"),
-    rule("N", ""),
-  ]
-
-  named = parse("Named operands and optional symbols", dressed, "n+n*".repeat(150) + "n")
-  left = timed("precedence", () => named.filter_by_precedence(levels) catch e { panic("{e}") })
-  check_one_tree(left else panic("precedence should leave a tree"))
-
-  senses = [rule("L", "LW"), rule("L", ""), rule("W", "a"), rule("W", "V"), rule("V", "a")]
-  check_costs(
-    parse("Two senses of each word", senses, "a".repeat(20_000)),
-    1000,
-    "by width",
-    by_width,
-  )
+  senses = parse("Two senses of each word", :senses, Family.senses.input(20_000))
+  check_costs(senses, 1000, "by width", by_width)
 
   for size in [100, 200, 400] {
-    pairs = parse("Every bracketing", [rule("S", "SS"), rule("S", "a")], "a".repeat(size))
+    pairs = parse("Every bracketing", :pairs, Family.pairs.input(size))
 
     // There's an alternative for each three positions, each token and each span that can come
     // first.

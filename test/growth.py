@@ -13,7 +13,7 @@ COST_STAGES = ["first_ranked", "first_tied", "cheapest", "phrase_costs"]
 LATER_STAGES = ["filter", "context", "precedence", "first_tree", *COST_STAGES]
 STAGES = ["feed", "forest", *LATER_STAGES, "count"]
 
-# For each family in bench/growth.stet: the smaller input's repeats, and the highest power of the
+# For families of bench/families.stet: the smaller input's repeats, and the highest power of the
 # input's length that's allowed for feeding's work, for feeding's memory, for the forest's work and
 # for the work of each later stage. No stage's memory may grow faster than the forest's work may.
 FAMILIES = {
