@@ -226,3 +226,10 @@ test "a clause is an expression if it has an atom of its own and can be both ope
   grammar = "r: E -> B.B; +: E -> E+E; E -> n; B ->; B -> *; B -> E"
   expect groupings(grammar, "n.+n", [level(:right, "r"), level(:left, "+")]).is_empty()
 }
+
+test "a clause that can be a missing expression isn't an operand if an optional one is behind it" {
+  shared = "+: E -> E+E; E -> n; E ->; R -> E; R -> E:E; T ->; T -> @E; "
+  levels = [level(:right, "r"), level(:left, "+")]
+  expect groupings(shared + "r: E -> rTR", "r+n", levels) == ["[r+n]", "[r[+n]]"]
+  expect groupings(shared + "r: E -> rR; r: E -> r@ER", "r+n", levels) == ["[r[+n]]"]
+}
