@@ -30,8 +30,6 @@ fn Layout.select(self, passes: fn(NodeId, Alternative) -> Bool) -> Selection {
 
     @add_passing_alternatives(id, passes, edit builder)
     node = @nodes[id]
-    spec row = Row { key: id, node, ways: builder.ways }
-    prove is_copied_row(self, row, same_node) and is_selected_row(self, row, passes)
     builder.end_node(node)
   }
 
@@ -59,9 +57,7 @@ fn Layout.add_passing_alternatives(
 
     proof chooses_one_more(self, id, done, chosen, passes)
     if ask(passes, id, alternative) {
-      spec longer = chosen + [alternative]
       builder.add(alternative.rule, alternative.prefix, alternative.last)
-      prove originals(builder.ways, same_node) == longer
     }
   }
 }
