@@ -94,7 +94,7 @@ Put a label on each operator's rule, and list the labels in levels, from the loo
 
 Infix, prefix and postfix rules, which are `E -> E op E`, `E -> op E` and `E -> E op`, are handled as yacc handles them. So with a loose `not`, `a * not b + c` has the one reading `a * not (b + c)`. A rule that isn't listed is never rejected.
 
-In the grammars below, `|` separates a head's rules and `ε` is an empty one. Your grammar needn't be written in any special way:
+In the grammars below, `|` separates a head's rules and `ε` is an empty one. Precedence also understands these ways of writing a grammar:
 - **Operands can have names,** as with `E -> Left + Right`, `Left -> E` and `Right -> E`.
 - **Rules can share a name for identifiers,** such as `Name -> id | < E >`, and that changes no grouping. Nor do rules that the start symbol never reaches.
 - **A rule can begin or end with optional symbols,** as in `E -> E like E Escape` with `Escape -> ε | escape s`. Precedence looks past them wherever they're empty, as if the rule were written with and without each. One that's present hides what's behind it. A missing expression is different, and stays an operand. See [Optional or missing](#optional-or-missing).
@@ -127,7 +127,7 @@ So if they're looser than `+`, `print Args` keeps `(print) + n`, and `return Val
 **The limit is that this goes by shape,** and not by what you meant.
 - A list or a clause that recurses at both ends is an expression. `Args -> ε | E | Args , Args` is one, and so is `Bound -> ε | * | E` in `E -> Bound .. Bound`. If you mean it to be optional, leave out its empty rule, and write the rule that uses it twice.
 - A layer that recurses at one end, as `E -> E + T | T` does, is a list. So an empty rule makes it optional, and a `Value -> E | ε` for it is optional too. With `T -> return Value | n`, even a loose `return` then keeps `(return) + n`. For a missing operand, give the empty rule to the innermost layer.
-- A symbol that has no empty rule, but can be just a missing expression, could be either. `Range -> E | E : E` is one, if E can be missing. It's an operand unless the rule has another operand right behind it. If that one is optional, writing the rule twice may keep other groupings. So with `Tag -> ε | @ E`, a loose `E -> return Tag Range` keeps `(return) + n`, which `E -> return Range` rejects.
+- A symbol that has no empty rule, but can be just a missing expression, could be either. `Slice -> E | E : E` is one, if E can be missing. It's an operand unless the rule has another operand right behind it. If that one is optional, writing the rule twice may keep other groupings. So with `Tag -> ε | @ E`, a loose `E -> return Tag Slice` keeps `(return) + n`, which `E -> return Slice` rejects.
 
 ## Costs
 To find the plausible readings, give each phrase a cost. It's an Int, and can depend on the rule and the span. A tree costs the sum over its phrases, including empty ones, and one that's used twice is paid for twice. Tokens are free. Totals are exact at any size, and are `big.Nat`s, as counts are.
