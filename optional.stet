@@ -11,8 +11,8 @@
 //   used to say that A is nothing more than B.
 // - `shrinks_to` also lets the rule have other symbols, if they can be empty. When E and Notes both
 //   can, `Left -> E Notes` shrinks to either. It's used to ask whether A could be just a B.
-// - `name_for` is between the two. It never leaves out an expression, so there Left is only a name
-//   for E. It's used to find an expression's operators, once the plain expressions are known.
+// - `name_for` is between the two. It never leaves out a plain expression, so if E is one, Left is
+//   only a name for E. It's used to find the operators of the expressions that aren't plain.
 
 part of precedence
 
